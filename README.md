@@ -1,0 +1,2 @@
+# hubs
+Places one or several linked hubs so that the total weighted straight-line distance is least.

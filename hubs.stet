@@ -1,0 +1,3 @@
+// Places one or several linked hubs so that the total weighted straight-line distance is least.
+
+pub module
