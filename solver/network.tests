@@ -1,0 +1,24 @@
+fn lone_hub() -> Network {
+  Network {
+    hub_count: 1,
+    links: [Link { from: 0, to: 1, weight: 2.0 }, Link { from: 0, to: 2, weight: 1.0 }],
+  }
+}
+
+test "the total is each weight times each length" {
+  expect lone_hub().total(Vectors.of([[0.0, 0.0], [3.0, 4.0], [0.0, -7.0]], 2)) == 17.0
+}
+
+test "the rise is the difference of the totals" (before: [i8; 6], after: [i8; 6]) {
+  first = Vectors { count: 3, dimension: 2, values: before.map(x => F64(x)) }
+  second = Vectors { count: 3, dimension: 2, values: after.map(x => F64(x)) }
+  network = lone_hub()
+  expect network.rise(first, second).is_near(network.total(second) - network.total(first), 1e-11)
+}
+
+test "the rise sees a move that an outlier hides from the total" {
+  before = Vectors.of([[1.0], [0.0], [1e300]], 1)
+  after = Vectors.of([[0.5], [0.0], [1e300]], 1)
+  expect lone_hub().total(before) == lone_hub().total(after)
+  expect lone_hub().rise(before, after) == -0.5
+}

@@ -1,0 +1,30 @@
+import big
+
+test "a sum keeps what plain addition drops" {
+  var total = Wide {}
+  for x in [1e20, 1.0, -1e20] { total.add(x) }
+  expect total.value() == 1.0
+}
+
+test "distances are exact at both ends of the range" {
+  unit = (1.0).ldexp(each(-1074, -600, 0, 600, 1020))
+  expect distance([0.0, 4.0 * unit], [3.0 * unit, 0.0]).value() == 5.0 * unit
+}
+
+test "a distance that's too large isn't finite" {
+  expect not distance([-1e308], [1e308]).value().is_finite()
+}
+
+test "a distance has about twice the digits of an F64" (from: [i32; 3], to: [i32; 3]) {
+  var squares = big.Nat.zero()
+  for k in 0..3 {
+    squares = squares.add(big.Nat.from_u64(u64((Int(to[k]) - from[k]).abs())).pow(2))
+  }
+
+  // Both are counted in units of 2^-60, so the longest distances have over 90 bits.
+  exact = squares.shl(120).sqrt().to_integer()
+  found = distance(from.map(x => F64(x)), to.map(x => F64(x)))
+  high = big.Integer.from_float(found.high.ldexp(60)) else panic("it's finite")
+  low = exact.sub(high).to_float() else panic("it's small")
+  expect low.is_near(found.low.ldexp(60), 2.0)
+}

@@ -1,0 +1,51 @@
+// Lists of vectors, and arithmetic on vectors of any dimension.
+
+import ./precise
+
+// Vectors of one dimension, stored end to end.
+pub data Vectors { count: Size, dimension: Size, values: List<F64> }
+
+pub fn Vectors.zeros(count: Size, dimension: Size) -> Vectors {
+  Vectors { count, dimension, values: List.filled(count * dimension, 0.0) }
+}
+
+pub fn Vectors.of(rows: [List<F64>], dimension: Size) -> Vectors {
+  var vectors = Vectors.zeros(0, dimension)
+  for row in rows { vectors.push(row) }
+  vectors
+}
+
+pub fn Vectors.at(self, index: Size) -> edit [F64] { @values.chunk(index, @dimension) }
+
+pub fn Vectors.push(edit self, vector: [F64]) {
+  require vector.size == @dimension
+
+  @values.extend(vector)
+  @count += 1
+}
+
+pub fn dot(a: [F64], b: [F64]) -> F64 {
+  require a.size == b.size
+
+  var total = 0.0
+  for k, x in a { total += x * b[k] }
+  total
+}
+
+pub fn length(vector: [F64]) -> F64 {
+  squares = dot(vector, vector)
+  if 1e-280 < squares < 1e280 { return squares.sqrt() }
+
+  var largest = 0.0, scaled_squares = 0.0
+  for x in vector { largest = max(largest, x.abs()) }
+  scale = precise.scale_for_squaring(largest)
+  for x in vector { scaled_squares += (x * scale) * (x * scale) }
+  scaled_squares.sqrt() / scale
+}
+
+// Sets `out` to the vector that leads from `from` to `to`.
+pub fn set_difference(edit out: [F64], from: [F64], to: [F64]) {
+  require from.size == out.size, to.size == out.size
+
+  for k in 0..out.size { out[k] = to[k] - from[k] }
+}
