@@ -24,6 +24,10 @@ pub fn Vectors.push(edit self, vector: [F64]) {
   @count += 1
 }
 
+pub fn Vectors.copy_within(edit self, from: Size, to: Size) {
+  for k in 0..@dimension { @at(to)[k] = @at(from)[k] }
+}
+
 pub fn dot(a: [F64], b: [F64]) -> F64 {
   require a.size == b.size
 
