@@ -13,6 +13,13 @@ pub data Network { hub_count: Size, links: List<Link> }
 
 pub fn Network.is_hub(self, node: Size) -> Bool { node < @hub_count }
 
+// It's 0 if there are no links.
+pub fn Network.heaviest_weight(self) -> F64 {
+  var heaviest = 0.0
+  for link in @links { heaviest = max(heaviest, link.weight) }
+  heaviest
+}
+
 pub fn Link.length(self, layout: Vectors) -> Wide {
   precise.distance(layout.at(@from), layout.at(@to))
 }

@@ -17,6 +17,11 @@ pub fn Wide.add(edit self, x: F64) {
   @low += next.low
 }
 
+pub fn Wide.add_wide(edit self, other: Wide) {
+  @add(other.high)
+  @low += other.low
+}
+
 pub fn Wide.add_product(edit self, a: F64, b: Wide) {
   product = a * b.high
   @add(product)
