@@ -53,3 +53,9 @@ pub fn set_difference(edit out: [F64], from: [F64], to: [F64]) {
 
   for k in 0..out.size { out[k] = to[k] - from[k] }
 }
+
+pub fn add_scaled(edit out: [F64], factor: F64, vector: [F64]) {
+  require vector.size == out.size
+
+  for k, x in vector { out[k] += factor * x }
+}

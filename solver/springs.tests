@@ -1,0 +1,40 @@
+import ./network { Link }
+
+type Node = Int where 0 <= it <= 6
+
+test "the springs hold the forces on every hub" (pairs: List<(Node, Node, u8)>, loads: [i8; 12]) {
+  // Node 6 is a fixed point, and a chain of links through all the hubs ends there.
+  var links = List.filled_by(6, hub => Link { from: hub, to: hub + 1, weight: 1.0 })
+  for (a, b, weight) in pairs {
+    if a != b {
+      links.push(Link { from: min(a, b), to: max(a, b), weight: 1.0 + F64(weight) })
+    }
+  }
+
+  network = Network { hub_count: 6, links }
+  plan = Plan.new(network)
+  var forces = Vectors { count: 6, dimension: 2, values: loads.map(x => F64(x)) }
+  var moves = Springs.new(network, plan, links.map(link => link.weight)).moves(plan, forces)
+  moves.push([0.0, 0.0])
+  forces.push([0.0, 0.0])
+  for link in links {
+    for k in 0..2 {
+      pull = link.weight * (moves.at(link.to)[k] - moves.at(link.from)[k])
+      forces.at(link.from)[k] += pull
+      forces.at(link.to)[k] -= pull
+    }
+  }
+
+  expect forces.values[..12].all(x => x.abs() < 1e-8)
+}
+
+test "a very stiff spring doesn't hide a soft one" {
+  network = Network {
+    hub_count: 2,
+    links: [Link { from: 0, to: 1, weight: 1.0 }, Link { from: 1, to: 2, weight: 1.0 }],
+  }
+
+  plan = Plan.new(network)
+  springs = Springs.new(network, plan, [1e40, 2.0])
+  expect springs.moves(plan, Vectors.of([[1.0], [0.0]], 1)).values.all(x => x.is_near(0.5, 1e-15))
+}
