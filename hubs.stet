@@ -2,9 +2,113 @@
 
 pub module
 
+import math
+import ./solver/descent { Descent }
+import ./solver/groups
 import ./solver/problem as problems
+import ./solver/search { search }
+import ./solver/vectors { Vectors }
 
 pub type End = problems.End
 pub type Link = problems.Link
 pub type Problem = problems.Problem
 pub type Invalid = problems.Invalid
+
+pub data Options {
+  // The gap to reach, as a share of the total. Rounding keeps the gap above about 1e-14 of it.
+  tolerance: F64 = 1e-9,
+  // The most rounds of averaging for each group of linked hubs. The search ends without one too.
+  max_rounds: Size? = none,
+}
+
+pub data Placement {
+  // Each hub's position, or none if it's undetermined: no chain of links joins it to a fixed point.
+  positions: List<List<F64>?>,
+  // The force that each link puts on its `from` end. Its `to` end feels the opposite.
+  pulls: List<List<F64>>,
+  // The sum of each link's weight times its length. Links among undetermined hubs add nothing.
+  total: F64,
+  // No layout has a total under `total - gap`.
+  gap: F64,
+  // The total at the start, and after each accepted step.
+  totals: List<F64>,
+}
+
+// Returns the numbers of the hubs that have no position.
+pub fn Placement.undetermined(self) -> List<Int> {
+  var hubs = List<Int>()
+  for hub, position in @positions {
+    if position is none { hubs.push(hub) }
+  }
+
+  hubs
+}
+
+pub type Unsolved = too_large | gap_too_wide
+
+Unsolved is Shown {
+  fn text(self) -> Text {
+    match self {
+      :too_large => "a length or the total of the starting layout is too large for an F64"
+      :gap_too_wide => "max_rounds or the precision of an F64 ran out before the tolerance was met"
+    }
+  }
+}
+
+// Returns a placement whose gap is within the tolerance, or fails with :gap_too_wide.
+pub fn place(problem: Problem, options: Options = Options {}) -> Placement
+    fails Invalid | Unsolved {
+  placement = place_best_effort(problem, options)
+  if not placement.gap <= options.tolerance * placement.total { fail Unsolved.gap_too_wide }
+  placement
+}
+
+// Does the same search as `place`, but returns what it found however wide the gap is.
+pub fn place_best_effort(problem: Problem, options: Options = Options {}) -> Placement
+    fails Invalid | Unsolved {
+  problems.check(problem)
+  if not 0.0 <= options.tolerance <= 1.0 { fail Invalid.tolerance }
+
+  is_anchored = groups.anchored_hubs(problem)
+  var positions = Vectors.zeros(problem.hub_count, problem.dimension())
+  var pulls = List.filled(problem.links.size, List.filled(problem.dimension(), 0.0))
+  var floors = List<F64>(), histories = List<List<F64>>()
+  for group in take groups.split(problem, is_anchored) {
+    descent = Descent.new(take group.network, take group.start)
+    if not descent.total().is_finite() { fail Unsolved.too_large }
+
+    // Half the tolerance leaves room for rounding when the groups are added up.
+    found = search(descent, options.tolerance / 2.0, options.max_rounds)
+    for node, hub in group.hubs { positions.at(hub).copy_from(found.descent.layout.at(node)) }
+    for index, source in group.sources {
+      weight = problem.links[source.link].weight
+      factor = if source.is_reversed { -weight } else { weight }
+      vectors.add_scaled(edit pulls[source.link], factor, found.strains.vectors.at(index))
+    }
+
+    floors.push(found.floor)
+    histories.push(found.descent.totals)
+  }
+
+  totals = side_by_side(histories)
+  if not totals[0].is_finite() { fail Unsolved.too_large }
+  total = totals[totals.size - 1]
+  Placement {
+    positions: List.filled_by(problem.hub_count, hub => {
+      if is_anchored[hub] { some(copy positions.at(hub)) } else { none }
+    }),
+    pulls,
+    total,
+    gap: total - math.exact_sum(floors),
+    totals,
+  }
+}
+
+// Adds up the groups' totals step by step. A group that has finished stays at its last total.
+fn side_by_side(histories: [List<F64>]) -> List<F64> {
+  var steps = 1
+  for totals in histories { steps = max(steps, totals.size) }
+  List.filled_by(steps, step => {
+    math.exact_sum(histories.map(totals => totals[min(step, totals.size - 1)]))
+  })
+}

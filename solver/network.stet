@@ -55,3 +55,41 @@ pub fn Network.rise(self, before: Vectors, after: Vectors) -> F64 {
 
   rise.value()
 }
+
+// Sets `out` to how the link's span changes when the hubs move. `moves` has a vector for each hub.
+pub fn Link.set_stretch(self, edit out: [F64], moves: Vectors) {
+  if @to < moves.count {
+    set_difference(edit out, moves.at(@from), moves.at(@to))
+  } else {
+    for k, x in moves.at(@from) { out[k] = -x }
+  }
+}
+
+// Returns the sum of the pulls on each hub, where a link's pull is its weight times its strain.
+pub fn Network.net_pulls(self, weights: [F64], strains: Vectors) -> Vectors {
+  dimension = strains.dimension
+  var sums = List.filled(@hub_count * dimension, Wide {})
+  for index, link in @links {
+    for k, x in strains.at(index) {
+      sums[link.from * dimension + k].add(weights[index] * x)
+      if @is_hub(link.to) { sums[link.to * dimension + k].add(-weights[index] * x) }
+    }
+  }
+
+  Vectors { count: @hub_count, dimension, values: sums.map(sum => sum.value()) }
+}
+
+// Returns a unit vector along each link, or zeros for a link that has no length.
+pub fn Network.directions(self, layout: Vectors) -> Vectors {
+  var directions = Vectors.zeros(@links.size, layout.dimension)
+  for index, link in @links {
+    edit direction = directions.at(index)
+    set_difference(edit direction, layout.at(link.from), layout.at(link.to))
+    size = length(direction)
+    if size > 0.0 {
+      for edit x in direction { x /= size }
+    }
+  }
+
+  directions
+}

@@ -23,6 +23,7 @@ pub type Invalid =
   | start_count
   | start_dimension(Int)
   | start_not_finite(Int)
+  | tolerance
 
 pub Invalid is Shown {
   fn text(self) -> Text {
@@ -34,6 +35,7 @@ pub Invalid is Shown {
       :start_count => "the start doesn't have one position for each hub"
       :start_dimension(i) => "the start of hub {i} has the wrong number of coordinates"
       :start_not_finite(i) => "the start of hub {i} has a coordinate that isn't finite"
+      :tolerance => "the tolerance isn't from 0 to 1"
     }
   }
 }

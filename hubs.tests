@@ -1,0 +1,89 @@
+fn link(from: End, to: End, weight: F64 = 1.0) -> Link { Link { from, to, weight } }
+
+fn is_near(position: List<F64>?, expected: [F64], tolerance: F64 = 1e-8) -> Bool {
+  position is some(found)
+    and found.size == expected.size
+    and every k in 0..found.size { found[k].is_near(expected[k], tolerance) }
+}
+
+// Two hubs that join the corners of a square by the shortest roads.
+fn square() -> Problem {
+  Problem {
+    points: [[0.0, 0.0], [0.0, 1.0], [1.0, 0.0], [1.0, 1.0]],
+    hub_count: 2,
+    links: [
+      link(:hub(0), :point(0)),
+      link(:point(1), :hub(0)),
+      link(:hub(1), :point(2)),
+      link(:hub(1), :point(3)),
+      link(:hub(1), :hub(0)),
+    ],
+  }
+}
+
+const root_3 = (3.0).sqrt()
+
+test "two hubs join the corners of a square" {
+  found = place(square())
+  expect is_near(found.positions[0], [root_3 / 6.0, 0.5])
+  expect is_near(found.positions[1], [1.0 - root_3 / 6.0, 0.5])
+  expect found.total.is_near(1.0 + root_3, 1e-12) and found.total - found.gap <= 1.0 + root_3
+  expect is_near(found.pulls[0], [-0.5, -root_3 / 2.0])
+  expect is_near(found.pulls[1], [0.5, -root_3 / 2.0])
+  expect is_near(found.pulls[4], [-1.0, 0.0])
+}
+
+test "hubs with no chain to a point are undetermined, and the rest are still placed" {
+  var problem = Problem { ..square(), hub_count: 5 }
+  problem.links += [link(:hub(2), :hub(3)), link(:hub(3), :hub(0), 0.0), link(:hub(4), :hub(4))]
+  found = place(problem)
+  expect found.undetermined() == [2, 3, 4]
+  expect found.total.is_near(1.0 + root_3, 1e-12)
+  expect found.pulls[5..].all(pull => pull == [0.0, 0.0])
+}
+
+test "a problem with no points has nothing to place" {
+  found = place(Problem { points: [], hub_count: 2, links: [link(:hub(0), :hub(1))] })
+  expect found.undetermined() == [0, 1] and found.total == 0.0 and found.gap == 0.0
+}
+
+test "a link between two points adds its cost" {
+  var problem = square()
+  problem.links.push(link(:point(2), :point(0), 3.0))
+  found = place(problem)
+  expect found.total.is_near(4.0 + root_3, 1e-12) and found.pulls[5] == [-3.0, 0.0]
+}
+
+test "a search that's cut short fails, or returns an honest gap if asked" {
+  options = Options { max_rounds: each(0, 1, 2) }
+  expect place(square(), options) fails Unsolved.gap_too_wide
+  found = place_best_effort(square(), options)
+  expect found.total - found.gap <= 1.0 + root_3 <= found.total
+}
+
+test "the totals begin with that of the caller's start" {
+  found = place(Problem { ..square(), start: [[0.0, 0.5], [1.0, 0.5]] })
+  expect found.totals[0] == 3.0 and found.totals.last() == found.total
+}
+
+test "bad input is refused" {
+  expect place(Problem { ..square(), hub_count: 1 }) fails Invalid.link_end(2)
+  expect place(square(), Options { tolerance: each(-1e-9, 1.5, F64.nan()) }) fails Invalid.tolerance
+}
+
+test "a total that doesn't fit in an F64 is refused" {
+  links: List<Link> = [link(:hub(0), :point(0)), link(:hub(0), :point(1))]
+  expect place(Problem {
+    points: [[-1e308], [1e308]],
+    hub_count: 1,
+    links,
+  }) fails Unsolved.too_large
+
+  // Each group fits by itself.
+  both = links + [link(:point(0), :point(1))]
+  expect place(Problem {
+    points: [[0.0], [1e308]],
+    hub_count: 1,
+    links: both,
+  }) fails Unsolved.too_large
+}

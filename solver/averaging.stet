@@ -1,0 +1,124 @@
+// Repeated distance-weighted averaging (Weiszfeld's method), for all of a group's hubs at once.
+//
+// A hub's neighbors count by weight over length, which has no value once a hub is on a point or on
+// another hub, and would hold it there for good. So each length is softened to
+// sqrt(length² + softness²), which lets a hub leave a place that's too weak to hold it. The
+// softness shrinks as the hubs settle.
+//
+// This only proposes layouts and pulls. descent.stet decides which layouts are accepted.
+
+import ./elimination { Plan }
+import ./network { Network }
+import ./precise { Wide }
+import ./springs { Springs }
+import ./vectors { Vectors, length }
+
+// Lengths are rescaled so that the largest coordinate is about 2 to this power. A stiffness is then
+// in range even for a link that's shorter by a factor of 1e308.
+const top_exponent = 300
+
+// The softness shrinks once no strain changes by more than this in a round, or after this many.
+const calm = 0.1
+const patience = 50
+
+pub type Averaging {
+  plan: Plan,
+  // Lengths here are the caller's times 2^exponent, and weights are shares of the heaviest.
+  exponent: Int,
+  weights: List<F64>,
+  // A hub's position is its entry in `layout` plus that in `remainders`. The second part tells a
+  // hub from a point that it's nearer to than one F64 is to the next.
+  layout: Vectors,
+  remainders: Vectors,
+  softness: F64,
+  least_softness: F64,
+  rounds_at_softness: Size = 0,
+  // Each link's pull on its `from`, divided by its weight.
+  pub readonly strains: Vectors,
+}
+
+// Some link has to have a length in `start`.
+pub fn Averaging.new(network: Network, start: Vectors) -> Averaging {
+  var largest = 0.0, smallest = F64.infinity(), longest = 0.0
+  for x in start.values {
+    largest = max(largest, x.abs())
+    if x != 0.0 { smallest = min(smallest, x.abs()) }
+  }
+
+  exponent = top_exponent - largest.frexp().1
+  layout = Vectors { ..start, values: start.values.map(x => x.ldexp(exponent)) }
+  for link in network.links { longest = max(longest, link.length(layout).high) }
+
+  heaviest = network.heaviest_weight()
+  Averaging {
+    plan: Plan.new(network),
+    exponent,
+    weights: network.links.map(link => link.weight / heaviest),
+    layout,
+    remainders: Vectors.zeros(network.hub_count, start.dimension),
+    softness: longest,
+    // Two different points are at least 1e-16 of the smallest coordinate apart.
+    least_softness: max(1e-22 * smallest.ldexp(exponent), 1e-280),
+    strains: Vectors.zeros(network.links.size, start.dimension),
+  }
+}
+
+// Says whether the softness has become too small for more rounds to help.
+pub fn Averaging.is_exhausted(self) -> Bool { @softness < @least_softness }
+
+// Returns `layout` with the hubs moved to where the averaging has them.
+pub fn Averaging.proposal(self, take layout: Vectors) -> Vectors {
+  for at in 0..@remainders.values.size { layout.values[at] = @layout.values[at].ldexp(-@exponent) }
+  layout
+}
+
+pub fn Averaging.round(edit self, network: Network) {
+  var strains = @spans(network)
+  var lengths = List<F64>()
+  for index in 0..strains.count {
+    softened = length([length(strains.at(index)), @softness])
+    for edit x in strains.at(index) { x /= softened }
+    lengths.push(softened)
+  }
+
+  stiffness = List.filled_by(lengths.size, index => @weights[index] / lengths[index])
+  springs = Springs.new(network, @plan, stiffness)
+  moves = springs.moves(@plan, network.net_pulls(@weights, strains))
+  @advance(moves)
+
+  var stretch = List.filled(moves.dimension, 0.0), unrest = 0.0
+  for index, link in network.links {
+    link.set_stretch(edit stretch, moves)
+    for k, x in stretch { strains.at(index)[k] += x / lengths[index] }
+    unrest = max(unrest, length(stretch) / lengths[index])
+  }
+
+  @strains = strains
+  @rounds_at_softness += 1
+  if unrest <= calm or @rounds_at_softness == patience {
+    @softness /= 2.0
+    @rounds_at_softness = 0
+  }
+}
+
+// Returns the vector from each link's `from` to its `to`.
+fn Averaging.spans(self, network: Network) -> Vectors {
+  var spans = Vectors.zeros(network.links.size, @layout.dimension)
+  for index, link in network.links {
+    edit span = spans.at(index)
+    link.set_stretch(edit span, @remainders)
+    for k in 0..span.size { span[k] += @layout.at(link.to)[k] - @layout.at(link.from)[k] }
+  }
+
+  spans
+}
+
+fn Averaging.advance(edit self, moves: Vectors) {
+  for at, move in moves.values {
+    var position = Wide { high: @layout.values[at], low: @remainders.values[at] }
+    position.add(move)
+    parts = precise.sum(position.high, position.low)
+    @layout.values[at] = parts.high
+    @remainders.values[at] = parts.low
+  }
+}

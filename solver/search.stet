@@ -1,0 +1,73 @@
+// Searches for the best layout of one group, and keeps the best evidence of how good it is.
+
+import ./averaging { Averaging }
+import ./bound { Strains, Tree }
+import ./descent { Descent }
+import ./vectors { Vectors, length, set_difference }
+
+pub type Search {
+  pub readonly descent: Descent,
+  pub readonly strains: Strains,
+  // No layout has a total under this.
+  pub readonly floor: F64 = 0.0,
+  tree: Tree,
+  tolerance: F64,
+  is_settled: Bool = false,
+}
+
+pub fn search(take descent: Descent, tolerance: F64, max_rounds: Size?) -> Search {
+  strains = Strains.capped(Vectors.zeros(descent.network.links.size, descent.layout.dimension))
+  tree = Tree.new(descent.network)
+  var found = Search { descent, strains, tree, tolerance }
+  found.run(max_rounds)
+  found
+}
+
+fn Search.run(edit self, max_rounds: Size?) {
+  @consider_pulls(@descent.network.directions(@descent.layout))
+  if @is_settled or @descent.network.hub_count == 0 { return }
+
+  var averaging = Averaging.new(@descent.network, @descent.layout), rounds = 0
+  while not (@is_settled or averaging.is_exhausted() or max_rounds == rounds) {
+    averaging.round(@descent.network)
+    _ = @descent.offer(averaging.proposal(@descent.layout))
+    @consider_pulls(averaging.strains)
+    rounds += 1
+  }
+}
+
+// Floors that are within this share of the total may differ only by rounding.
+const floor_noise = 1e-14
+
+fn Search.consider_pulls(edit self, take vectors: Vectors) {
+  total = @descent.total()
+  strains = Strains.capped(vectors)
+  floor = @tree.floor(@descent.network, @descent.layout, total, strains)
+
+  // Of pulls that are about as good as each other, the newest fit the layout best.
+  if floor < @floor - max(@tolerance, floor_noise) * total { return }
+  @strains = strains
+  @floor = max(@floor, floor)
+  @is_settled = total - floor <= @tolerance * total and @pulls_follow_links()
+}
+
+// Says whether each link that has a length pulls along itself with its whole weight.
+//
+// A small gap isn't enough to stop on. A distant outlier makes the total so large that a hub could
+// be far from the other points and still be within the tolerance. This test ignores scale.
+fn Search.pulls_follow_links(self) -> Bool {
+  layout = @descent.layout
+  var miss = List.filled(layout.dimension, 0.0)
+  for index, link in @descent.network.links {
+    set_difference(edit miss, layout.at(link.from), layout.at(link.to))
+    size = length(miss)
+    if size == 0.0 { continue }
+    for k, x in @strains.vectors.at(index) { miss[k] = miss[k] / size - x }
+
+    // Rounding a hub's position turns a short link.
+    play = 2.0 * F64.epsilon() * length(layout.at(link.from)) / size
+    if length(miss) > @tolerance + play { return false }
+  }
+
+  true
+}
