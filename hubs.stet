@@ -104,6 +104,24 @@ pub fn place_best_effort(problem: Problem, options: Options = Options {}) -> Pla
   }
 }
 
+// Returns the problem of one hub with a link to each point, in order. Without weights, each is 1.
+pub fn lone_hub(points: [List<F64>], weights: List<F64>? = none) -> Problem fails Invalid {
+  if weights is some(given) and given.size != points.size { fail Invalid.weight_count }
+  links = List.filled_by(points.size, point => {
+    weight = if weights is some(given) { given[point] } else { 1.0 }
+    Link { from: :hub(0), to: :point(point), weight }
+  })
+
+  Problem { points, hub_count: 1, links }
+}
+
+// Returns the geometric median: the place with the least total weighted distance to the points.
+// It's none if no point has any weight.
+pub fn median(points: [List<F64>], weights: List<F64>? = none) -> List<F64>?
+    fails Invalid | Unsolved {
+  place(lone_hub(points, weights)).positions[0]
+}
+
 // Adds up the groups' totals step by step. A group that has finished stays at its last total.
 fn side_by_side(histories: [List<F64>]) -> List<F64> {
   var steps = 1

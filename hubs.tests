@@ -87,3 +87,37 @@ test "a total that doesn't fit in an F64 is refused" {
     links: both,
   }) fails Unsolved.too_large
 }
+
+test "hubs that are tied strongly enough end exactly on each other" {
+  var problem = square()
+  problem.links[4].weight = 2.0
+  found = place(problem)
+  expect found.positions[0] == found.positions[1] and is_near(found.positions[0], [0.5, 0.5])
+  expect is_near(found.pulls[4], [-((2.0).sqrt()), 0.0])
+}
+
+test "hubs land on a point together" {
+  var problem = square()
+  problem.links[4].weight = 5.0
+  problem.links[0].weight = 4.0
+  found = place(problem)
+  expect found.positions.all(position => position == [0.0, 0.0])
+}
+
+test "hubs leave a point, and each other, when those can't hold them" {
+  start = each([0.0, 0.0], [0.5, 0.5])
+  found = place(Problem { ..square(), start: [start, start] })
+  expect found.total.is_near(1.0 + root_3, 1e-12)
+}
+
+test "hubs leave a point together where neither would alone" {
+  links: List<Link> = [
+    link(:hub(0), :hub(1), 100.0),
+    link(:hub(0), :point(0), 1.0),
+    link(:hub(1), :point(1), 2.0),
+  ]
+
+  points: List<List<F64>> = [[0.1, 0.2], [0.7, 0.3]]
+  found = place(Problem { points, hub_count: 2, links, start: [points[0], points[0]] })
+  expect found.positions.all(position => position == points[1])
+}

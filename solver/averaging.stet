@@ -21,9 +21,13 @@ const top_exponent = 300
 const calm = 0.1
 const patience = 50
 
+// A link that holds its ends together with a strain of s is left with a length of about
+// softness / sqrt(1 - s²). This many times the softness covers any s up to 1 - 1e-10.
+const closing_reach = 1e5
+
 pub type Averaging {
   plan: Plan,
-  // Lengths here are the caller's times 2^exponent, and weights are shares of the heaviest.
+  // Lengths here are the caller's times 2^exponent.
   exponent: Int,
   weights: List<F64>,
   // A hub's position is its entry in `layout` plus that in `remainders`. The second part tells a
@@ -49,11 +53,10 @@ pub fn Averaging.new(network: Network, start: Vectors) -> Averaging {
   layout = Vectors { ..start, values: start.values.map(x => x.ldexp(exponent)) }
   for link in network.links { longest = max(longest, link.length(layout).high) }
 
-  heaviest = network.heaviest_weight()
   Averaging {
     plan: Plan.new(network),
     exponent,
-    weights: network.links.map(link => link.weight / heaviest),
+    weights: network.scaled_weights(),
     layout,
     remainders: Vectors.zeros(network.hub_count, start.dimension),
     softness: longest,
@@ -70,6 +73,18 @@ pub fn Averaging.is_exhausted(self) -> Bool { @softness < @least_softness }
 pub fn Averaging.proposal(self, take layout: Vectors) -> Vectors {
   for at in 0..@remainders.values.size { layout.values[at] = @layout.values[at].ldexp(-@exponent) }
   layout
+}
+
+// Returns the links that may have a length only because of the softness, the shortest first.
+pub fn Averaging.closing_links(self, network: Network) -> List<Size> {
+  spans = @spans(network)
+  var closing = List<Size>()
+  for index in 0..spans.count {
+    if length(spans.at(index)) <= closing_reach * @softness { closing.push(index) }
+  }
+
+  closing.sort_by(index => length(spans.at(index)))
+  closing
 }
 
 pub fn Averaging.round(edit self, network: Network) {

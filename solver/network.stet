@@ -20,6 +20,13 @@ pub fn Network.heaviest_weight(self) -> F64 {
   heaviest
 }
 
+// Returns the weights in a unit that makes the heaviest about 1, so that their sums can't overflow.
+// The unit is a power of two, which keeps ties exact.
+pub fn Network.scaled_weights(self) -> List<F64> {
+  exponent = @heaviest_weight().frexp().1
+  @links.map(link => link.weight.ldexp(-exponent))
+}
+
 pub fn Link.length(self, layout: Vectors) -> Wide {
   precise.distance(layout.at(@from), layout.at(@to))
 }

@@ -23,6 +23,7 @@ pub type Invalid =
   | start_count
   | start_dimension(Int)
   | start_not_finite(Int)
+  | weight_count
   | tolerance
 
 pub Invalid is Shown {
@@ -35,6 +36,7 @@ pub Invalid is Shown {
       :start_count => "the start doesn't have one position for each hub"
       :start_dimension(i) => "the start of hub {i} has the wrong number of coordinates"
       :start_not_finite(i) => "the start of hub {i} has a coordinate that isn't finite"
+      :weight_count => "there isn't one weight for each point"
       :tolerance => "the tolerance isn't from 0 to 1"
     }
   }

@@ -3,6 +3,8 @@
 import ./averaging { Averaging }
 import ./bound { Strains, Tree }
 import ./descent { Descent }
+import ./landing { land }
+import ./lone
 import ./vectors { Vectors, length, set_difference }
 
 pub type Search {
@@ -24,16 +26,31 @@ pub fn search(take descent: Descent, tolerance: F64, max_rounds: Size?) -> Searc
 }
 
 fn Search.run(edit self, max_rounds: Size?) {
+  is_lone = @descent.network.hub_count == 1
+  if is_lone and @accept_hold(lone.bisect(@descent.network, @descent.layout)) { return }
+
   @consider_pulls(@descent.network.directions(@descent.layout))
   if @is_settled or @descent.network.hub_count == 0 { return }
 
   var averaging = Averaging.new(@descent.network, @descent.layout), rounds = 0
   while not (@is_settled or averaging.is_exhausted() or max_rounds == rounds) {
     averaging.round(@descent.network)
-    _ = @descent.offer(averaging.proposal(@descent.layout))
+    averaged = averaging.proposal(@descent.layout)
+    if is_lone and @accept_hold(lone.nearest_hold(@descent.network, averaged)) { return }
+
+    landed = land(@descent.network, averaged, averaging.closing_links(@descent.network))
+    if not @descent.offer(landed) { _ = @descent.offer(averaged) }
     @consider_pulls(averaging.strains)
     rounds += 1
   }
+}
+
+// Returns true if a lone hub is now on a point that holds it, which no more rounds could better.
+fn Search.accept_hold(edit self, take found: lone.Hold?) -> Bool {
+  hold = take found else return false
+  if not @descent.offer(hold.layout) { return false }
+  @consider_pulls(hold.strains)
+  true
 }
 
 // Floors that are within this share of the total may differ only by rounding.
