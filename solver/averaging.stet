@@ -7,18 +7,20 @@
 //
 // This only proposes layouts and pulls. descent.stet decides which layouts are accepted.
 
+import ./bound { Strains }
 import ./elimination { Plan }
 import ./network { Network }
 import ./precise { Wide }
-import ./springs { Springs }
+import ./step { Links, Step }
 import ./vectors { Vectors, length }
 
 // Lengths are rescaled so that the largest coordinate is about 2 to this power. A stiffness is then
 // in range even for a link that's shorter by a factor of 1e308.
 const top_exponent = 300
 
-// The softness shrinks once no strain changes by more than this in a round, or after this many.
-const calm = 0.1
+// The softness shrinks once a round moves no link by more than this share of its softened length,
+// or else after this many rounds.
+const calm = 0.2
 const patience = 50
 
 // A link that holds its ends together with a strain of s is left with a length of about
@@ -37,8 +39,7 @@ pub type Averaging {
   softness: F64,
   least_softness: F64,
   rounds_at_softness: Size = 0,
-  // Each link's pull on its `from`, divided by its weight.
-  pub readonly strains: Vectors,
+  pub readonly strains: Strains,
 }
 
 // Some link has to have a length in `start`.
@@ -62,7 +63,7 @@ pub fn Averaging.new(network: Network, start: Vectors) -> Averaging {
     softness: longest,
     // Two different points are at least 1e-16 of the smallest coordinate apart.
     least_softness: max(1e-22 * smallest.ldexp(exponent), 1e-280),
-    strains: Vectors.zeros(network.links.size, start.dimension),
+    strains: Strains.capped(Vectors.zeros(network.links.size, start.dimension)),
   }
 }
 
@@ -88,30 +89,28 @@ pub fn Averaging.closing_links(self, network: Network) -> List<Size> {
 }
 
 pub fn Averaging.round(edit self, network: Network) {
-  var strains = @spans(network)
-  var lengths = List<F64>()
-  for index in 0..strains.count {
-    softened = length([length(strains.at(index)), @softness])
-    for edit x in strains.at(index) { x /= softened }
+  var directions = @spans(network), lengths = List<F64>()
+  for index in 0..directions.count {
+    softened = length([length(directions.at(index)), @softness])
+    for edit x in directions.at(index) { x /= softened }
     lengths.push(softened)
   }
 
-  stiffness = List.filled_by(lengths.size, index => @weights[index] / lengths[index])
-  springs = Springs.new(network, @plan, stiffness)
-  moves = springs.moves(@plan, network.net_pulls(@weights, strains))
-  @advance(moves)
+  links = Links { weights: @weights, lengths, directions, tautness: @strains.vectors }
+  step = Step.new(network, @plan, links)
+  share = step.safe_share(network, links, @softness)
 
-  var stretch = List.filled(moves.dimension, 0.0), unrest = 0.0
+  var stretch = List.filled(@layout.dimension, 0.0), unrest = 0.0
   for index, link in network.links {
-    link.set_stretch(edit stretch, moves)
-    for k, x in stretch { strains.at(index)[k] += x / lengths[index] }
-    unrest = max(unrest, length(stretch) / lengths[index])
+    link.set_stretch(edit stretch, step.moves)
+    unrest = max(unrest, length(stretch) / links.lengths[index])
   }
 
-  @strains = strains
+  @advance(step.moves, share)
+  @strains = Strains.capped(take step.strains)
   @rounds_at_softness += 1
   if unrest <= calm or @rounds_at_softness == patience {
-    @softness /= 2.0
+    @softness /= 10.0
     @rounds_at_softness = 0
   }
 }
@@ -128,10 +127,10 @@ fn Averaging.spans(self, network: Network) -> Vectors {
   spans
 }
 
-fn Averaging.advance(edit self, moves: Vectors) {
+fn Averaging.advance(edit self, moves: Vectors, share: F64) {
   for at, move in moves.values {
     var position = Wide { high: @layout.values[at], low: @remainders.values[at] }
-    position.add(move)
+    position.add(share * move)
     parts = precise.sum(position.high, position.low)
     @layout.values[at] = parts.high
     @remainders.values[at] = parts.low

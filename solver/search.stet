@@ -29,7 +29,7 @@ fn Search.run(edit self, max_rounds: Size?) {
   is_lone = @descent.network.hub_count == 1
   if is_lone and @accept_hold(lone.bisect(@descent.network, @descent.layout)) { return }
 
-  @consider_pulls(@descent.network.directions(@descent.layout))
+  @consider_pulls(Strains.capped(@descent.network.directions(@descent.layout)))
   if @is_settled or @descent.network.hub_count == 0 { return }
 
   var averaging = Averaging.new(@descent.network, @descent.layout), rounds = 0
@@ -49,16 +49,15 @@ fn Search.run(edit self, max_rounds: Size?) {
 fn Search.accept_hold(edit self, take found: lone.Hold?) -> Bool {
   hold = take found else return false
   if not @descent.offer(hold.layout) { return false }
-  @consider_pulls(hold.strains)
+  @consider_pulls(Strains.capped(hold.strains))
   true
 }
 
 // Floors that are within this share of the total may differ only by rounding.
 const floor_noise = 1e-14
 
-fn Search.consider_pulls(edit self, take vectors: Vectors) {
+fn Search.consider_pulls(edit self, take strains: Strains) {
   total = @descent.total()
-  strains = Strains.capped(vectors)
   floor = @tree.floor(@descent.network, @descent.layout, total, strains)
 
   // Of pulls that are about as good as each other, the newest fit the layout best.

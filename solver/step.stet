@@ -1,0 +1,129 @@
+// One round's move.
+//
+// Plain averaging treats a link as a spring, which pulls harder as it's stretched. But a taut link
+// already pulls with its whole weight, and only resists being turned. So plain averaging stops
+// short, often by far. Here each link is slackened along its length by how taut it was last round
+// (the primal-dual Newton method of Chan, Golub and Mulet), and averaging is repeated, by conjugate
+// gradients, until the hubs are at rest on those links. With no strains yet, it's plain averaging.
+
+import ./elimination { Plan }
+import ./network { Network }
+import ./springs { Springs }
+import ./vectors { Vectors, add_scaled, dot, length }
+
+// A link keeps this share of its stiffness however taut it is, so that a hub between two equal and
+// opposite pulls still has a place to rest.
+const least_stiffness = 1e-13
+
+// Averaging stops once one more pass would change the strains by under this share of what the round
+// has, or after this many passes. Whatever remains is left for the next round.
+const accuracy = 1e-3
+const max_passes = 200
+
+// The links as they are at the start of a round.
+pub data Links {
+  weights: [F64],
+  // The softened lengths, and the spans divided by them.
+  lengths: List<F64>,
+  directions: Vectors,
+  // Last round's strains, none longer than 1.
+  tautness: read Vectors,
+}
+
+// How far each hub moves, and the strains that the links then have.
+pub data Step { moves: Vectors, strains: Vectors }
+
+pub fn Step.new(network: Network, plan: Plan, links: Links) -> Step {
+  stiffness = List.filled_by(links.lengths.size, i => links.weights[i] / links.lengths[i])
+  springs = Springs.new(network, plan, stiffness)
+
+  // The strains are added up beside the moves, and not worked out from them at the end, because a
+  // stiff link would magnify the rounding in its hubs' moves.
+  var moves = Vectors.zeros(network.hub_count, links.directions.dimension)
+  var strains = copy links.directions, changes = copy links.directions
+  var unbalanced = network.net_pulls(links.weights, strains)
+  var heading = copy moves, last_energy = F64.infinity()
+  for pass in 0..=max_passes {
+    averaged = springs.moves(plan, unbalanced)
+    links.set_spring_changes(edit changes, network, averaged)
+    goal = max(accuracy * largest_difference(strains, links.tautness), F64.epsilon())
+    if pass == max_passes or changes.values.all(x => x.abs() <= goal) {
+      // Ending on a plain average leaves the pulls balanced, however few the passes were.
+      add_scaled(edit moves.values, 1.0, averaged.values)
+      add_scaled(edit strains.values, 1.0, changes.values)
+      break
+    }
+
+    energy = dot(unbalanced.values, averaged.values)
+    for at, x in averaged.values {
+      heading.values[at] = x + energy / last_energy * heading.values[at]
+    }
+
+    last_energy = energy
+
+    links.set_spring_changes(edit changes, network, heading)
+    for index in 0..changes.count { links.slacken(edit changes.at(index), index) }
+    relief = network.net_pulls(links.weights, changes)
+    amount = -energy / dot(relief.values, heading.values)
+    if not (amount.is_finite() and amount > 0.0) { break }
+    add_scaled(edit moves.values, amount, heading.values)
+    add_scaled(edit strains.values, amount, changes.values)
+    add_scaled(edit unbalanced.values, amount, relief.values)
+  }
+
+  Step { moves, strains }
+}
+
+fn largest_difference(a: Vectors, b: Vectors) -> F64 {
+  var largest = 0.0
+  for at, x in a.values { largest = max(largest, (x - b.values[at]).abs()) }
+  largest
+}
+
+// Sets `changes` to how each link's strain would change with the given moves, if it were a spring.
+fn Links.set_spring_changes(self, edit changes: Vectors, network: Network, moves: Vectors) {
+  for index, link in network.links {
+    edit change = changes.at(index)
+    link.set_stretch(edit change, moves)
+    for edit x in change { x /= @lengths[index] }
+  }
+}
+
+// Takes out of a spring's change in strain the part that a taut link wouldn't have.
+fn Links.slacken(self, edit change: [F64], index: Size) {
+  direction = @directions.at(index)
+  tautness = @tautness.at(index)
+  along_direction = (1.0 - least_stiffness) / 2.0 * dot(change, direction)
+  along_tautness = (1.0 - least_stiffness) / 2.0 * dot(change, tautness)
+  for k in 0..change.size {
+    change[k] -= along_direction * tautness[k] + along_tautness * direction[k]
+  }
+}
+
+// Returns the share of the moves to make: the first of 1, 1/2, 1/4 and so on that doesn't raise the
+// total of the softened lengths. `softness` is the one that `links` were measured with.
+pub fn Step.safe_share(self, network: Network, links: Links, softness: F64) -> F64 {
+  var stretch = List.filled(@moves.dimension, 0.0), span = List.filled(@moves.dimension, 0.0)
+  var share = 1.0
+  while share > F64.epsilon() {
+    var rise = 0.0, activity = 0.0
+    for index, link in network.links {
+      link.set_stretch(edit stretch, @moves)
+      direction = links.directions.at(index)
+      before = links.lengths[index]
+      for k, x in direction { span[k] = before * x + share * stretch[k] }
+      after = length([length(span), softness])
+
+      // As in Network.rise, this keeps the digits that `after - before` would lose.
+      for k, x in direction { span[k] = (span[k] + before * x) / (after + before) }
+      rise += links.weights[index] * dot(stretch, span)
+      activity += links.weights[index] * length(stretch)
+    }
+
+    // A rise that could be rounding mustn't hold back a part of the network that's much lighter.
+    if rise <= 16.0 * F64.epsilon() * activity { return share }
+    share /= 2.0
+  }
+
+  0.0
+}
