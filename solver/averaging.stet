@@ -11,7 +11,7 @@ import ./bound { Strains }
 import ./elimination { Plan }
 import ./network { Network }
 import ./precise { Wide }
-import ./step { Links, Step }
+import ./step { Links, Step, Weighting, cheaper_weighting }
 import ./vectors { Vectors, length }
 
 // Lengths are rescaled so that the largest coordinate is about 2 to this power. A stiffness is then
@@ -39,6 +39,7 @@ pub type Averaging {
   softness: F64,
   least_softness: F64,
   rounds_at_softness: Size = 0,
+  weighting: Weighting = :plain,
   pub readonly strains: Strains,
 }
 
@@ -97,13 +98,17 @@ pub fn Averaging.round(edit self, network: Network) {
   }
 
   links = Links { weights: @weights, lengths, directions, tautness: @strains.vectors }
-  step = Step.new(network, @plan, links)
+  step = Step.new(network, @plan, links, @weighting)
   share = step.safe_share(network, links, @softness)
 
   var stretch = List.filled(@layout.dimension, 0.0), unrest = 0.0
   for index, link in network.links {
     link.set_stretch(edit stretch, step.moves)
     unrest = max(unrest, length(stretch) / links.lengths[index])
+  }
+
+  if @weighting is :plain {
+    @weighting = cheaper_weighting(network, @plan, @layout.dimension, step.passes)
   }
 
   @advance(step.moves, share)

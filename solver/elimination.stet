@@ -58,6 +58,11 @@ pub fn Plan.new(network: Network) -> Plan {
   plan
 }
 
+// Roughly how many products of two stiffnesses it takes to carry out the plan.
+pub fn Plan.product_count(self) -> F64 {
+  @turns.sum(turn => F64(turn.end_tie - turn.first_tie + 2).powi(2) / 2.0)
+}
+
 fn is_less(a: (Size, Size), b: (Size, Size)) -> Bool { a < b }
 
 fn Plan.add_turn(edit self, hub: Size, others: [Size]) {

@@ -31,47 +31,77 @@ pub data Links {
 }
 
 // How far each hub moves, and the strains that the links then have.
-pub data Step { moves: Vectors, strains: Vectors }
+pub data Step { moves: Vectors, strains: Vectors, passes: Size }
 
-pub fn Step.new(network: Network, plan: Plan, links: Links) -> Step {
-  stiffness = List.filled_by(links.lengths.size, i => links.weights[i] / links.lengths[i])
-  springs = Springs.new(network, plan, stiffness)
+// How a neighbor counts in an average. :plain counts it the same in every direction. :slackened
+// counts it less along a taut link, and needs only a pass or two, but its cost grows with the cube
+// of the dimension.
+pub type Weighting = plain | slackened
+
+// Returns the weighting that should be cheaper, if a plain step takes this many passes.
+pub fn cheaper_weighting(network: Network, plan: Plan, dimension: Size, passes: Size) -> Weighting {
+  d = F64(dimension)
+  links = F64(network.links.size)
+  pass_cost = (10.0 * links + 2.0 * F64(plan.later.size)) * d
+  slackened_cost = plan.product_count() * d * d * d + links * d * d + pass_cost
+  if slackened_cost < F64(passes) * pass_cost { :slackened } else { :plain }
+}
+
+pub fn Step.new(network: Network, plan: Plan, links: Links, weighting: Weighting) -> Step {
+  springs = links.springs(network, plan, weighting)
 
   // The strains are added up beside the moves, and not worked out from them at the end, because a
   // stiff link would magnify the rounding in its hubs' moves.
   var moves = Vectors.zeros(network.hub_count, links.directions.dimension)
   var strains = copy links.directions, changes = copy links.directions
   var unbalanced = network.net_pulls(links.weights, strains)
-  var heading = copy moves, last_energy = F64.infinity()
-  for pass in 0..=max_passes {
+  var heading = copy moves, last_energy = F64.infinity(), passes: Size = 0
+  loop {
     averaged = springs.moves(plan, unbalanced)
-    links.set_spring_changes(edit changes, network, averaged)
+    links.set_strain_changes(edit changes, network, averaged, weighting)
     goal = max(accuracy * largest_difference(strains, links.tautness), F64.epsilon())
-    if pass == max_passes or changes.values.all(x => x.abs() <= goal) {
-      // Ending on a plain average leaves the pulls balanced, however few the passes were.
+    if passes == max_passes or changes.values.all(x => x.abs() <= goal) {
+      // Ending on an average leaves the pulls balanced, however few the passes were.
       add_scaled(edit moves.values, 1.0, averaged.values)
       add_scaled(edit strains.values, 1.0, changes.values)
       break
     }
 
     energy = dot(unbalanced.values, averaged.values)
-    for at, x in averaged.values {
-      heading.values[at] = x + energy / last_energy * heading.values[at]
-    }
-
+    momentum = energy / last_energy
+    for at, x in averaged.values { heading.values[at] = x + momentum * heading.values[at] }
     last_energy = energy
 
-    links.set_spring_changes(edit changes, network, heading)
-    for index in 0..changes.count { links.slacken(edit changes.at(index), index) }
+    links.set_strain_changes(edit changes, network, heading, :slackened)
     relief = network.net_pulls(links.weights, changes)
     amount = -energy / dot(relief.values, heading.values)
     if not (amount.is_finite() and amount > 0.0) { break }
     add_scaled(edit moves.values, amount, heading.values)
     add_scaled(edit strains.values, amount, changes.values)
     add_scaled(edit unbalanced.values, amount, relief.values)
+    passes += 1
   }
 
-  Step { moves, strains }
+  Step { moves, strains, passes }
+}
+
+fn Links.springs(self, network: Network, plan: Plan, weighting: Weighting) -> Springs {
+  if weighting is :plain {
+    return Springs.new(network, plan, 1, (edit block, index) => {
+      block[0] += @weights[index] / @lengths[index]
+    })
+  }
+
+  dimension = @directions.dimension
+  var row = List.filled(dimension, 0.0)
+  Springs.new(network, plan, dimension, (edit block, index) => {
+    for k in 0..dimension {
+      row.fill(0.0)
+      row[k] = 1.0
+      @slacken(edit row, index)
+      add_scaled(edit block.chunk(k, dimension), @weights[index] / @lengths[index], row)
+    }
+  })
 }
 
 fn largest_difference(a: Vectors, b: Vectors) -> F64 {
@@ -80,12 +110,19 @@ fn largest_difference(a: Vectors, b: Vectors) -> F64 {
   largest
 }
 
-// Sets `changes` to how each link's strain would change with the given moves, if it were a spring.
-fn Links.set_spring_changes(self, edit changes: Vectors, network: Network, moves: Vectors) {
+// Sets `changes` to how each link's strain would change with the given moves.
+fn Links.set_strain_changes(
+  self,
+  edit changes: Vectors,
+  network: Network,
+  moves: Vectors,
+  weighting: Weighting,
+) {
   for index, link in network.links {
     edit change = changes.at(index)
     link.set_stretch(edit change, moves)
     for edit x in change { x /= @lengths[index] }
+    if weighting is :slackened { @slacken(edit change, index) }
   }
 }
 
