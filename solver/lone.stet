@@ -54,7 +54,7 @@ pub fn bisect(network: Network, layout: Vectors) -> Hold? {
   var candidates = List.filled_by(network.links.size, i => Candidate { point: i + 1, ahead: 0.0 })
   var point: Size = 1, span = List.filled(layout.dimension, 0.0), is_first = true
   loop {
-    pull = match try_point(network, layout, point) {
+    pull = match try_point(network, copy layout, point) {
       :holds(hold) => return hold
       :pulled_off(pull) => pull
     }

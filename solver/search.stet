@@ -17,7 +17,13 @@ pub type Search {
   is_settled: Bool = false,
 }
 
-pub fn search(take descent: Descent, tolerance: F64, max_rounds: Size?) -> Search {
+// About the finest tolerance that rounding lets a search meet.
+const finest_tolerance = 1e-14
+
+pub fn search(take descent: Descent, wanted: F64, max_rounds: Size?) -> Search {
+  // A lone hub that stopped early could be nearer to another point than to the one that would hold
+  // it. It only takes a few more rounds to go all the way.
+  tolerance = if descent.network.hub_count == 1 { min(wanted, finest_tolerance) } else { wanted }
   strains = Strains.capped(Vectors.zeros(descent.network.links.size, descent.layout.dimension))
   tree = Tree.new(descent.network)
   var found = Search { descent, strains, tree, tolerance }
@@ -53,15 +59,12 @@ fn Search.accept_hold(edit self, take found: lone.Hold?) -> Bool {
   true
 }
 
-// Floors that are within this share of the total may differ only by rounding.
-const floor_noise = 1e-14
-
 fn Search.consider_pulls(edit self, take strains: Strains) {
   total = @descent.total()
   floor = @tree.floor(@descent.network, @descent.layout, total, strains)
 
   // Of pulls that are about as good as each other, the newest fit the layout best.
-  if floor < @floor - max(@tolerance, floor_noise) * total { return }
+  if floor < @floor - max(@tolerance, finest_tolerance) * total { return }
   @strains = strains
   @floor = max(@floor, floor)
   @is_settled = total - floor <= @tolerance * total and @pulls_follow_links()

@@ -1,5 +1,6 @@
-import hubs { Invalid, Options, lone_hub, median, place }
+import hubs { Invalid, Options, Problem, lone_hub, median, place }
 import random
+import ./rules { expect_balanced, norm }
 
 test "the median of one point is that point, and of no weight is none" {
   expect median([[0.1, 0.7]]) == [0.1, 0.7]
@@ -34,28 +35,47 @@ test "in one dimension it's the ordinary median" (values: List<i8>, last: i8) {
 type Count = Int where 2 <= it <= 12
 type Dimension = Int where 2 <= it <= 5
 
-// Returns random points and weights. The last point's weight is `ratio` times the pull of the rest.
-fn contest(seed: u32, count: Count, dimension: Dimension, ratio: F64) -> hubs.Problem {
+// The wide spreads give points that are all but in one place, and weights that all but don't count.
+type Spread = ordinary | wide_distances | wide_weights
+
+// Returns random points and weights. The last point's weight is the pull of the rest, plus `margin`
+// times their weight.
+fn contest(seed: u32, count: Count, dimension: Dimension, spread: Spread, margin: F64) -> Problem {
   var rng = random.new(seed)
-  points = List.filled_by(count + 1, _ => List.filled_by(dimension, _ => rng.normal()))
-  weights = List.filled_by(count, _ => 0.1 + rng.float())
+  points = List.filled_by(count + 1, _ => {
+    scale = if spread is :wide_distances { (10.0).pow(30.0 * rng.float()) } else { 1.0 }
+    List.filled_by(dimension, _ => scale * rng.normal())
+  })
+
+  weights = List.filled_by(count, _ => {
+    if spread is :wide_weights { (10.0).pow(15.0 * rng.float()) } else { 0.1 + rng.float() }
+  })
+
   var pull = List.filled(dimension, 0.0)
   for i, weight in weights {
     span = List.filled_by(dimension, k => points[i][k] - points[count][k])
-    for k, x in span { pull[k] += weight * x / span.sum(part => part * part).sqrt() }
+    for k, x in span { pull[k] += weight * x / norm(span) }
   }
 
-  lone_hub(points, weights + [ratio * pull.sum(x => x * x).sqrt()])
+  lone_hub(points, weights + [norm(pull) + margin * weights.sum()])
 }
 
 test "a point that outweighs the rest holds the hub" (seed: u32, count: Count, d: Dimension) {
-  problem = contest(seed, count, d, each(1.0 + 1e-12, 1.001, 3.0))
+  problem = contest(seed, count, d, each(Spread.all), each(1e-12, 1e-3, 2.0))
   options = Options { tolerance: each(1e-9, 0.1) }
   expect place(problem, options).positions[0] == problem.points[count]
 }
 
 test "a point that's outweighed doesn't" (seed: u32, count: Count, d: Dimension) {
-  var problem = contest(seed, count, d, 0.5)
+  var problem = contest(seed, count, d, each(Spread.all), -1e-9)
   problem.start = [problem.points[count]]
-  expect hubs.place_best_effort(problem).positions[0] != problem.points[count]
+  found = place(problem)
+  expect found.positions[0] != problem.points[count]
+  expect_balanced(problem, found)
+}
+
+test "a light point that's passed on the way doesn't keep the hub, at any tolerance" {
+  points: List<List<F64>> = [[0.0, 0.0], [1.0, 0.1], [2.0, -0.1], [10.0, 0.0], [5.0, 30.0]]
+  problem = Problem { ..lone_hub(points, [1.0, 1e-6, 1e-6, 1.01, 1e-3]), start: [points[1]] }
+  expect place(problem, Options { tolerance: 1.0 }).positions[0] == [10.0, 0.0]
 }
