@@ -1,0 +1,89 @@
+// Numbers of very different sizes, and input that's as odd as the types allow.
+
+import hubs { End, Link, Options, Problem, Unsolved, lone_hub, median, place, place_best_effort }
+import ./rules { expect_balanced, expect_honest, expect_taut }
+
+const diamond: List<List<F64>> = [[1.0, 0.0], [0.0, 1.0], [-1.0, 0.0], [0.0, -1.0]]
+
+fn diamond_and(far: [F64]) -> List<List<F64>> { diamond + [copy far] }
+
+test "an outlier moves the median no further however far away it is" {
+  found = median(diamond_and([each(1e3, 1e15, 1e100, 1.7e308), 0.0])) else panic("it's anchored")
+
+  // The points above and below cancel the outlier's pull at 30 degrees.
+  expect found[0].is_near(1.0 / (3.0).sqrt(), 1e-12) and found[1].is_near(0.0, 1e-12)
+}
+
+// The same diamond and outlier, with a second hub that follows the first.
+test "an outlier doesn't blur linked hubs either" {
+  var problem = Problem { ..lone_hub(diamond_and([each(1e15, 1e200), 0.0])), hub_count: 2 }
+  problem.links[4].from = :hub(1)
+  problem.links.push(Link { from: :hub(0), to: :hub(1), weight: 2.0 })
+  found = place(problem)
+  position = found.positions[0] else panic("it's anchored")
+  expect position[0].is_near(1.0 / (3.0).sqrt(), 1e-8) and found.positions[1] == position
+}
+
+test "a far point of little weight doesn't widen the gap" {
+  found = place(lone_hub(diamond_and([1e15, 3e14]), [1.0, 1.1, 1.2, 1.3, 1e-15]))
+  expect found.gap <= 1e-13 * found.total
+}
+
+test "the units of length and weight don't matter" {
+  (length, weight) = each((1e-300, 1e100), (1e300, 1e-300), (1e-100, 1e308), (1e100, 1e-310))
+  points = diamond_and([9.0, 0.0]).map(point => point.map(x => x * length))
+  problem = lone_hub(points, List.filled(5, weight))
+  found = place(problem)
+  position = found.positions[0] else panic("it's anchored")
+  expect (position[0] / length).is_near(1.0 / (3.0).sqrt(), 1e-12)
+  expect_honest(problem, found)
+}
+
+test "map coordinates far from the origin are placed to their last digits" {
+  problem = lone_hub(diamond_and([9.0, 0.0]).map(point => point.map(x => x + 5e6)))
+  found = place(problem)
+  position = found.positions[0] else panic("it's anchored")
+  expect position[0].is_near(5e6 + 1.0 / (3.0).sqrt(), 2e-9)
+  expect_balanced(problem, found)
+  expect_taut(problem, found)
+}
+
+test "it fails if no position that an F64 can hold is good enough" {
+  problem = lone_hub(diamond_and([9.0, 0.0]).map(point => point.map(x => x + 4e15)))
+  expect place(problem) fails Unsolved.gap_too_wide
+  expect_honest(problem, place_best_effort(problem))
+}
+
+test "points with no coordinates are all in one place" {
+  found = place(lone_hub([[], []]))
+  expect found.positions[0] == some([]) and found.total == 0.0
+}
+
+type Spot = Int where 0 <= it < 6
+
+fn end_at(spot: Spot) -> End {
+  if spot < 3 { :hub(spot) } else { :point(spot - 3) }
+}
+
+test "any numbers get an honest answer or a refusal" (
+  points: [[F64; 2]; 3],
+  ties: [(Spot, Spot, F64); 7],
+  start: [[F64; 2]; 3]?,
+) {
+  problem = Problem {
+    points: points.map(point => copy point[..]),
+    hub_count: 3,
+    links: ties.map(((a, b, weight)) => Link {
+      from: end_at(a),
+      to: end_at(b),
+      weight: weight.abs(),
+    }),
+    start: start.map(given => given.map(position => copy position[..])),
+  }
+
+  found = place_best_effort(problem) catch _ { return }
+  expect_honest(problem, found)
+  for position in found.positions {
+    if position is some(coordinates) { expect coordinates.all(x => x.is_finite()) }
+  }
+}
