@@ -59,6 +59,13 @@ test "points with no coordinates are all in one place" {
   expect found.positions[0] == some([]) and found.total == 0.0
 }
 
+test "a link of no weight costs nothing, even if its length is too large for an F64" {
+  problem = lone_hub([[-1.7e308], [1.7e308]], [1.0, 0.0])
+  found = place(problem)
+  expect found.total == 0.0
+  expect_honest(problem, found)
+}
+
 type Spot = Int where 0 <= it < 6
 
 fn end_at(spot: Spot) -> End {

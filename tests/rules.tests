@@ -23,6 +23,7 @@ pub fn expect_honest(problem: Problem, found: Placement) {
   var total = 0.0
   for index, link in problem.links {
     expect norm(found.pulls[index]) <= link.weight * (1.0 + 1e-14)
+    if link.weight == 0.0 { continue }
     from = position_of(problem, found, link.from) else continue
     to = position_of(problem, found, link.to) else continue
     total += link.weight * norm(List.filled_by(from.size, k => to[k] - from[k]))
