@@ -11,7 +11,7 @@ import ./bound { Strains }
 import ./elimination { Plan }
 import ./network { Network }
 import ./precise { Wide }
-import ./step { Links, Step, Weighting, cheaper_weighting }
+import ./step { Links, Step, Weighting, cheaper_weighting, softened_length }
 import ./vectors { Vectors, length }
 
 // Lengths are rescaled so that the largest coordinate is about 2 to this power. A stiffness is then
@@ -36,7 +36,9 @@ pub type Averaging {
   // hub from a point that it's nearer to than one F64 is to the next.
   layout: Vectors,
   remainders: Vectors,
+  // The softness for the next round, and that of the round before.
   softness: F64,
+  last_softness: F64,
   least_softness: F64,
   rounds_at_softness: Size = 0,
   weighting: Weighting = :plain,
@@ -62,6 +64,7 @@ pub fn Averaging.new(network: Network, start: Vectors) -> Averaging {
     layout,
     remainders: Vectors.zeros(network.hub_count, start.dimension),
     softness: longest,
+    last_softness: longest,
     // Two different points are at least 1e-16 of the smallest coordinate apart.
     least_softness: max(1e-22 * smallest.ldexp(exponent), 1e-280),
     strains: Strains.capped(Vectors.zeros(network.links.size, start.dimension)),
@@ -92,14 +95,22 @@ pub fn Averaging.closing_links(self, network: Network) -> List<Size> {
 pub fn Averaging.round(edit self, network: Network) {
   var directions = @spans(network), lengths = List<F64>()
   for index in 0..directions.count {
-    softened = length([length(directions.at(index)), @softness])
+    softened = softened_length(directions.at(index), @last_softness)
     for edit x in directions.at(index) { x /= softened }
     lengths.push(softened)
   }
 
-  links = Links { weights: @weights, lengths, directions, tautness: @strains.vectors }
+  links = Links {
+    weights: @weights,
+    lengths,
+    directions,
+    tautness: @strains.vectors,
+    last_softness: @last_softness,
+    softness: @softness,
+  }
+
   step = Step.new(network, @plan, links, @weighting)
-  share = step.safe_share(network, links, @softness)
+  share = step.safe_share(network, links)
 
   var stretch = List.filled(@layout.dimension, 0.0), unrest = 0.0
   for index, link in network.links {
@@ -113,6 +124,7 @@ pub fn Averaging.round(edit self, network: Network) {
 
   @advance(step.moves, share)
   @strains = Strains.capped(take step.strains)
+  @last_softness = @softness
   @rounds_at_softness += 1
   if unrest <= calm or @rounds_at_softness == patience {
     @softness /= 10.0

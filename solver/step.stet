@@ -23,11 +23,13 @@ const max_passes = 200
 // The links as they are at the start of a round.
 pub data Links {
   weights: [F64],
-  // The softened lengths, and the spans divided by them.
+  // The lengths, softened by `last_softness`, and the spans divided by them.
   lengths: List<F64>,
   directions: Vectors,
   // Last round's strains, none longer than 1.
   tautness: read Vectors,
+  last_softness: F64,
+  softness: F64,
 }
 
 // How far each hub moves, and the strains that the links then have.
@@ -53,7 +55,7 @@ pub fn Step.new(network: Network, plan: Plan, links: Links, weighting: Weighting
   // The strains are added up beside the moves, and not worked out from them at the end, because a
   // stiff link would magnify the rounding in its hubs' moves.
   var moves = Vectors.zeros(network.hub_count, links.directions.dimension)
-  var strains = copy links.directions, changes = copy links.directions
+  var strains = links.strains_before_moving(), changes = copy links.directions
   var unbalanced = network.net_pulls(links.weights, strains)
   var heading = copy moves, last_energy = F64.infinity(), passes: Size = 0
   loop {
@@ -83,6 +85,18 @@ pub fn Step.new(network: Network, plan: Plan, links: Links, weighting: Weighting
   }
 
   Step { moves, strains, passes }
+}
+
+// A softness that has just shrunk is treated as a small change to the last one, as the moves are.
+// One step then closes up a held link by the right amount, where it would otherwise take several.
+fn Links.strains_before_moving(self) -> Vectors {
+  var strains = copy @directions
+  for index, softened in @lengths {
+    tightening = (@last_softness / softened) * ((@last_softness - @softness) / softened)
+    add_scaled(edit strains.at(index), tightening, @tautness.at(index))
+  }
+
+  strains
 }
 
 fn Links.springs(self, network: Network, plan: Plan, weighting: Weighting) -> Springs {
@@ -138,21 +152,22 @@ fn Links.slacken(self, edit change: [F64], index: Size) {
 }
 
 // Returns the share of the moves to make: the first of 1, 1/2, 1/4 and so on that doesn't raise the
-// total of the softened lengths. `softness` is the one that `links` were measured with.
-pub fn Step.safe_share(self, network: Network, links: Links, softness: F64) -> F64 {
+// total of the softened lengths.
+pub fn Step.safe_share(self, network: Network, links: Links) -> F64 {
   var stretch = List.filled(@moves.dimension, 0.0), span = List.filled(@moves.dimension, 0.0)
-  var share = 1.0
+  var new_span = List.filled(@moves.dimension, 0.0), share = 1.0
   while share > F64.epsilon() {
     var rise = 0.0, activity = 0.0
     for index, link in network.links {
       link.set_stretch(edit stretch, @moves)
-      direction = links.directions.at(index)
-      before = links.lengths[index]
-      for k, x in direction { span[k] = before * x + share * stretch[k] }
-      after = length([length(span), softness])
+      for k, x in links.directions.at(index) {
+        span[k] = links.lengths[index] * x
+        new_span[k] = span[k] + share * stretch[k]
+      }
 
-      // As in Network.rise, this keeps the digits that `after - before` would lose.
-      for k, x in direction { span[k] = (span[k] + before * x) / (after + before) }
+      // As in Network.rise, this keeps the digits that a difference of the lengths would lose.
+      both = softened_length(span, links.softness) + softened_length(new_span, links.softness)
+      for k, x in new_span { span[k] = (span[k] + x) / both }
       rise += links.weights[index] * dot(stretch, span)
       activity += links.weights[index] * length(stretch)
     }
@@ -164,3 +179,5 @@ pub fn Step.safe_share(self, network: Network, links: Links, softness: F64) -> F
 
   0.0
 }
+
+pub fn softened_length(span: [F64], softness: F64) -> F64 { length([length(span), softness]) }
