@@ -36,6 +36,10 @@ pub data Placement {
 
 // Returns the numbers of the hubs that have no position.
 pub fn Placement.undetermined(self) -> List<Int> {
+  claim every hub: Int {
+    result.has(hub) == (0 <= hub < @positions.size and @positions[hub] is none)
+  }
+
   var hubs = List<Int>()
   for hub, position in @positions {
     if position is none { hubs.push(hub) }
@@ -58,6 +62,10 @@ Unsolved is Shown {
 // Returns a placement whose gap is within the tolerance, or fails with :gap_too_wide.
 pub fn place(problem: Problem, options: Options = Options {}) -> Placement
     fails Invalid | Unsolved {
+  claim if succeeds { result.gap <= options.tolerance * result.total }
+  claim (fails Invalid) == not is_sound(problem, options)
+  claim if succeeds { has_anchored_positions(problem, result) }
+
   placement = place_best_effort(problem, options)
   if not placement.gap <= options.tolerance * placement.total { fail Unsolved.gap_too_wide }
   placement
@@ -66,6 +74,9 @@ pub fn place(problem: Problem, options: Options = Options {}) -> Placement
 // Does the same search as `place`, but returns what it found however wide the gap is.
 pub fn place_best_effort(problem: Problem, options: Options = Options {}) -> Placement
     fails Invalid | Unsolved {
+  claim (fails Invalid) == not is_sound(problem, options)
+  claim if succeeds { has_anchored_positions(problem, result) }
+
   problems.check(problem)
   if not 0.0 <= options.tolerance <= 1.0 { fail Invalid.tolerance }
 
@@ -102,6 +113,14 @@ pub fn place_best_effort(problem: Problem, options: Options = Options {}) -> Pla
     gap: total - math.exact_sum(floors),
     totals,
   }
+}
+
+spec fn is_sound(problem: Problem, options: Options) -> Bool {
+  problems.makes_sense(problem) and 0.0 <= options.tolerance <= 1.0
+}
+
+spec fn has_anchored_positions(problem: Problem, placement: Placement) -> Bool {
+  groups.marks_chains(problem, placement.positions.map(position => position is not none))
 }
 
 // Returns the problem of one hub with a link to each point, in order. Without weights, each is 1.

@@ -19,8 +19,26 @@ pub data Source { link: Size, is_reversed: Bool }
 
 // Says of each hub whether a chain of links joins it to a fixed point.
 pub fn anchored_hubs(problem: Problem) -> List<Bool> {
+  proved require problems.makes_sense(problem)
+  claim marks_chains(problem, result)
+
   var sets = UnionFind.new()
-  for link in problem.links {
+  for done, link in problem.links {
+    invariant every earlier in problem.links[..done] {
+      if earlier.weight > 0.0 {
+        sets.smallest_in_set(spec_member(earlier.from))
+          == sets.smallest_in_set(spec_member(earlier.to))
+      }
+    }
+
+    invariant every marks: List<Bool> {
+      if is_closed(problem, marks) {
+        every k: Int {
+          is_member_marked(marks, k) == is_member_marked(marks, sets.smallest_in_set(k))
+        }
+      }
+    }
+
     if link.weight > 0.0 { _ = sets.union(member(link.from), member(link.to)) }
   }
 
@@ -34,6 +52,35 @@ fn member(end: End) -> Size {
     :hub(hub) => hub + 1
     :point(_) => 0
   }
+}
+
+spec fn spec_member(end: End) -> Int {
+  if end is :hub(hub) { hub + 1 } else { 0 }
+}
+
+spec fn is_member_marked(marks: [Bool], k: Int) -> Bool { k == 0 or marks.get(k - 1) == true }
+
+// The marked hubs are exactly those with a chain of links to a fixed point: no link leads out of
+// them, and they're the fewest of which that's true.
+pub spec fn marks_chains(problem: Problem, marks: [Bool]) -> Bool {
+  marks.size == problem.hub_count and is_closed(problem, marks) and every others: List<Bool> {
+    if is_closed(problem, others) {
+      every hub in 0..marks.size {
+        if marks[hub] { others.get(hub) == true }
+      }
+    }
+  }
+}
+
+// No link with a weight joins an unmarked hub to a marked one, or to a fixed point.
+spec fn is_closed(problem: Problem, marks: [Bool]) -> Bool {
+  every link in problem.links {
+    if link.weight > 0.0 { is_marked(marks, link.from) == is_marked(marks, link.to) }
+  }
+}
+
+spec fn is_marked(marks: [Bool], end: End) -> Bool {
+  if end is :hub(hub) { marks.get(hub) == true } else { true }
 }
 
 // Returns the groups of a problem that has been checked. The first has no hubs, and holds the links
