@@ -77,7 +77,12 @@ pub fn Step.new(network: Network, plan: Plan, links: Links, weighting: Weighting
     links.set_strain_changes(edit changes, network, heading, :slackened)
     relief = network.net_pulls(links.weights, changes)
     amount = -energy / dot(relief.values, heading.values)
-    if not (amount.is_finite() and amount > 0.0) { break }
+    if not (amount.is_finite() and amount > 0.0) {
+      // Rounding or underflow has swamped what's left to do, so this counts as running out.
+      passes = max_passes
+      continue
+    }
+
     add_scaled(edit moves.values, amount, heading.values)
     add_scaled(edit strains.values, amount, changes.values)
     add_scaled(edit unbalanced.values, amount, relief.values)

@@ -1,6 +1,7 @@
 // Numbers of very different sizes, and input that's as odd as the types allow.
 
 import hubs { End, Link, Options, Problem, Unsolved, lone_hub, median, place, place_best_effort }
+import random
 import ./rules { expect_balanced, expect_honest, expect_taut }
 
 const diamond: List<List<F64>> = [[1.0, 0.0], [0.0, 1.0], [-1.0, 0.0], [0.0, -1.0]]
@@ -64,6 +65,21 @@ test "a link of no weight costs nothing, even if its length is too large for an 
   found = place(problem)
   expect found.total == 0.0
   expect_honest(problem, found)
+}
+
+test "linked hubs settle with weights that differ by up to 1e30" (seed: u32) {
+  var rng = random.new(seed), links = List<Link>()
+  dimension = each(2, 30)
+  points = List.filled_by(8, _ => List.filled_by(dimension, _ => rng.normal()))
+  for index in 0..18 {
+    to: End = if rng.chance(0.4) { :hub(rng.below(6)) } else { :point(rng.below(8)) }
+    links.push(Link { from: :hub(index / 3), to, weight: (10.0).pow(30.0 * rng.float()) })
+  }
+
+  problem = Problem { points, hub_count: 6, links }
+  found = place(problem)
+  expect_honest(problem, found)
+  expect_balanced(problem, found)
 }
 
 type Spot = Int where 0 <= it < 6
