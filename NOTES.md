@@ -12,3 +12,16 @@
 5. A hub is reported as undetermined exactly when no chain of links joins it to a fixed point.
 6. No link pulls harder than its weight, and the pulls on each hub cancel once it has settled.
 7. Input that makes no sense is refused with its reason, and never turns into a position.
+
+## Other rules
+- A link of weight 0 is no link, so it anchors nothing. It has no pull, and nor does a link from a hub to itself or among undetermined hubs.
+- An undetermined hub gets no position even if `start` gave it one, and its links count in no total.
+- A link between two fixed points adds its cost to the total.
+- Points in the same place hold a lone hub with their weights added.
+- A lone hub, meaning one with no link to another hub, is placed to full precision whatever the tolerance. Only `max_rounds` can stop it short of its point.
+- Rule 4 allows for rounding: a point that wins by less than 1e-12 of the other weights counts as a tie.
+- The search doesn't stop at a small gap alone. It goes on until the pulls follow their links too, or precision runs out, so a distant outlier can't blur the answer.
+- Where the total is all but level, as when a link is exactly as strong as its load, linked hubs may end a hair apart, and a pull may be slightly off its link's line. The gap still holds.
+- Without a `start`, each group of linked hubs starts on the point that has its heaviest link. `:too_large` is judged on the starting layout.
+- `max_rounds` counts for each group of linked hubs. In `totals`, the groups take their steps side by side.
+- `place` fails with `:gap_too_wide` if an F64 can't hold a good enough position, as for points that differ only in their last few digits. It can also do so, and be slow about it, if the weights among linked hubs differ by a factor of more than about 1e30.
