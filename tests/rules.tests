@@ -15,21 +15,42 @@ pub fn position_of(problem: Problem, found: Placement, end: End) -> List<F64>? {
   }
 }
 
+// The total with each hub that has a position in `found` put at `layout`'s.
+pub fn total_at(problem: Problem, found: Placement, layout: [List<F64>]) -> F64 {
+  var total = 0.0
+  for link in problem.links {
+    if link.weight == 0.0 or position_of(problem, found, link.from) is none { continue }
+    [from, to] = [link.from, link.to].map(end => match end {
+      :hub(hub) => layout[hub]
+      :point(point) => problem.points[point]
+    }) else panic("a link has two ends")
+
+    total += link.weight * norm(List.filled_by(from.size, k => to[k] - from[k]))
+  }
+
+  total
+}
+
 // The rules that hold however early the search was stopped.
 pub fn expect_honest(problem: Problem, found: Placement) {
   for step in 1..found.totals.size { expect found.totals[step] <= found.totals[step - 1] }
   expect found.totals.last() == found.total and 0.0 <= found.gap <= found.total
 
-  var total = 0.0
-  for index, link in problem.links {
-    expect norm(found.pulls[index]) <= link.weight * (1.0 + 1e-14)
-    if link.weight == 0.0 { continue }
-    from = position_of(problem, found, link.from) else continue
-    to = position_of(problem, found, link.to) else continue
-    total += link.weight * norm(List.filled_by(from.size, k => to[k] - from[k]))
+  total = total_at(problem, found, found.positions.map(position => position else []))
+  expect found.total.is_near(total, 1e-13 * total)
+  if problem.start is some(start) {
+    first = total_at(problem, found, start)
+    expect found.totals[0].is_near(first, 1e-13 * first)
   }
 
-  expect found.total.is_near(total, 1e-13 * total)
+  expect found.pulls.size == problem.links.size
+  for index, link in problem.links {
+    pull = found.pulls[index]
+    expect pull.size == problem.dimension() and norm(pull) <= link.weight * (1.0 + 1e-14)
+    if link.from == link.to or position_of(problem, found, link.from) is none {
+      expect pull.all(x => x == 0.0)
+    }
+  }
 }
 
 pub fn expect_balanced(problem: Problem, found: Placement) {
