@@ -125,6 +125,23 @@ spec fn has_anchored_positions(problem: Problem, placement: Placement) -> Bool {
 
 // Returns the problem of one hub with a link to each point, in order. Without weights, each is 1.
 pub fn lone_hub(points: [List<F64>], weights: List<F64>? = none) -> Problem fails Invalid {
+  claim fails == (weights is some(given) and given.size != points.size)
+  claim if fails { fails :weight_count }
+  claim if succeeds {
+    identical(result.points, points)
+      and result.hub_count == 1
+      and result.start is none
+      and result.links.size == points.size
+  }
+
+  claim if succeeds {
+    every point, link in result.links {
+      link.from == :hub(0)
+        and link.to == :point(point)
+        and identical(link.weight, if weights is some(given) { given[point] } else { 1.0 })
+    }
+  }
+
   if weights is some(given) and given.size != points.size { fail Invalid.weight_count }
   links = List.filled_by(points.size, point => {
     weight = if weights is some(given) { given[point] } else { 1.0 }
@@ -138,6 +155,10 @@ pub fn lone_hub(points: [List<F64>], weights: List<F64>? = none) -> Problem fail
 // It's none if no point has any weight.
 pub fn median(points: [List<F64>], weights: List<F64>? = none) -> List<F64>?
     fails Invalid | Unsolved {
+  claim if succeeds {
+    identical(result, place(lone_hub(points, weights)).positions[0])
+  }
+
   place(lone_hub(points, weights)).positions[0]
 }
 

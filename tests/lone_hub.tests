@@ -32,6 +32,31 @@ test "in one dimension it's the ordinary median" (values: List<i8>, last: i8) {
   expect median(odd.map(x => List.filled(1, x))) == [odd.sorted()[odd.size / 2]]
 }
 
+test "a heavy point draws the median to it" {
+  expect median([[0.0], [1.0], [2.0]], [3.0, 1.0, 1.0]) == [0.0]
+  expect median([[0.0], [1.0], [2.0]], [0.25, 0.25, 0.75]) == [2.0]
+}
+
+test "in one dimension a weight counts as that many copies" (values: List<(i8, u8)>, last: i8) {
+  // The last weight is the only odd one, so the middle is never a tie.
+  weighted = values.map(((x, half)) => (F64(x), 2 * Int(half))) + [(F64(last), 1)]
+  copies = weighted.flat_map(((x, count)) => List.filled(count, x)).sorted()
+  points = weighted.map(((x, _)) => List.filled(1, x))
+  expect median(points, weighted.map(((_, count)) => F64(count))) == [copies[copies.size / 2]]
+}
+
+test "weights move the median between the points too" {
+  // Pulls of 3 and 4 at right angles cancel one of 5.
+  found = median([[7.0, 0.0], [0.0, 2.0], [-3.0, -4.0]], [3.0, 4.0, 5.0]) else panic("it's held")
+  expect norm(found) <= 1e-12
+}
+
+test "the median refuses a bad weight or point" {
+  bad = each(-1.0, F64.nan(), F64.infinity())
+  expect median([[0.0], [1.0]], [1.0, bad]) fails Invalid.link_weight(1)
+  expect median([[0.0], [F64.nan()]], [1.0, 0.0]) fails Invalid.point_not_finite(1)
+}
+
 type Count = Int where 2 <= it <= 12
 type Dimension = Int where 2 <= it <= 5
 
