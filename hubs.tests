@@ -61,6 +61,14 @@ test "a search that's cut short fails, or returns an honest gap if asked" {
   expect found.total - found.gap <= 1.0 + root_3 <= found.total
 }
 
+test "no rounds leave linked hubs at their start, and one round is one step" {
+  problem = Problem { ..square(), start: [[-30.0, 20.0], [50.0, 40.0]] }
+  unmoved = place_best_effort(problem, Options { max_rounds: 0 })
+  expect unmoved.positions[0] == [-30.0, 20.0] and unmoved.positions[1] == [50.0, 40.0]
+  expect unmoved.totals.size == 1
+  expect place_best_effort(problem, Options { max_rounds: 1 }).totals.size == 2
+}
+
 test "the totals begin with that of the caller's start" {
   found = place(Problem { ..square(), start: [[0.0, 0.5], [1.0, 0.5]] })
   expect found.totals[0] == 3.0 and found.totals.last() == found.total

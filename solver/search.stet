@@ -21,6 +21,8 @@ pub type Search {
 const finest_tolerance = 1e-14
 
 pub fn search(take descent: Descent, wanted: F64, max_rounds: Size?) -> Search {
+  claim if max_rounds is some(limit) { Averaging.round.calls.size <= limit }
+
   // A lone hub that stopped early could be nearer to another point than to the one that would hold
   // it. It only takes a few more rounds to go all the way.
   tolerance = if descent.network.hub_count == 1 { min(wanted, finest_tolerance) } else { wanted }
@@ -32,6 +34,8 @@ pub fn search(take descent: Descent, wanted: F64, max_rounds: Size?) -> Search {
 }
 
 fn Search.run(edit self, max_rounds: Size?) {
+  claim if max_rounds is some(limit) { Averaging.round.calls.size <= limit }
+
   is_lone = @descent.network.hub_count == 1
   if is_lone and @accept_hold(lone.bisect(@descent.network, @descent.layout)) { return }
 
@@ -40,6 +44,9 @@ fn Search.run(edit self, max_rounds: Size?) {
 
   var averaging = Averaging.new(@descent.network, @descent.layout), rounds = 0
   while not (@is_settled or averaging.is_exhausted() or max_rounds == rounds) {
+    invariant Averaging.round.calls.size == rounds
+    invariant if max_rounds is some(limit) { rounds <= limit }
+
     averaging.round(@descent.network)
     averaged = averaging.proposal(@descent.layout)
     if is_lone and @accept_hold(lone.nearest_hold(@descent.network, averaged)) { return }
