@@ -110,7 +110,7 @@ pub fn place_best_effort(problem: Problem, options: Options = Options {}) -> Pla
     }),
     pulls,
     total,
-    gap: total - math.exact_sum(floors),
+    gap: gap_between(total, math.exact_sum(floors)),
     totals,
   }
 }
@@ -160,6 +160,13 @@ pub fn median(points: [List<F64>], weights: List<F64>? = none) -> List<F64>?
   }
 
   place(lone_hub(points, weights)).positions[0]
+}
+
+// Returns total - floor, rounded up. Rounding to the nearest could promise a higher floor.
+fn gap_between(total: F64, floor: F64) -> F64 {
+  // The floor or the gap is at least half of the total, so one of these subtractions is exact.
+  gap = total - floor
+  if total - gap > floor { gap.nextafter(total) } else { gap }
 }
 
 // Adds up the groups' totals step by step. A group that has finished stays at its last total.
