@@ -74,7 +74,15 @@ fn Search.consider_pulls(edit self, take strains: Strains) {
   if floor < @floor - max(@tolerance, finest_tolerance) * total { return }
   @strains = strains
   @floor = max(@floor, floor)
-  @is_settled = total - floor <= @tolerance * total and @pulls_follow_links()
+  @is_settled =
+    total - floor <= @tolerance * total and @pulls_follow_links() and not @has_underflowed()
+}
+
+// Says whether the total is 0 only by rounding. Any pulls would then seem to close the gap.
+fn Search.has_underflowed(self) -> Bool {
+  layout = @descent.layout
+  @descent.total() == 0.0
+    and @descent.network.links.any(link => layout.at(link.from) != layout.at(link.to))
 }
 
 // Says whether each link that has a length pulls along itself with its whole weight.

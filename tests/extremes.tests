@@ -40,6 +40,25 @@ test "the units of length and weight don't matter" {
   expect_honest(problem, found)
 }
 
+test "a total that rounds to 0 isn't taken for the least" {
+  points = diamond_and([9.0, 0.0]).map(point => point.map(x => x * 1e-200))
+  var problem = lone_hub(points, List.filled(5, 1e-200))
+  if each(false, true) {
+    problem.hub_count = 2
+    problem.links[4].from = :hub(1)
+    problem.links.push(Link { from: :hub(0), to: :hub(1), weight: 2e-200 })
+  }
+
+  found = place(problem)
+  for position in found.positions {
+    expect position is some(at) and (at[0] / 1e-200).is_near(1.0 / (3.0).sqrt(), 1e-12)
+  }
+
+  expect_honest(problem, found)
+  expect_balanced(problem, found)
+  expect_taut(problem, found)
+}
+
 test "map coordinates far from the origin are placed to their last digits" {
   problem = lone_hub(diamond_and([9.0, 0.0]).map(point => point.map(x => x + 5e6)))
   found = place(problem)
