@@ -71,11 +71,19 @@ pub fn Averaging.new(network: Network, start: Vectors) -> Averaging {
   }
 }
 
+pub spec fn Averaging.has_hubs(self, count: Int, dimension: Int) -> Bool {
+  @remainders.values.size == count * dimension
+}
+
 // Says whether the softness has become too small for more rounds to help.
 pub fn Averaging.is_exhausted(self) -> Bool { @softness < @least_softness }
 
 // Returns `layout` with the hubs moved to where the averaging has them.
 pub fn Averaging.proposal(self, take layout: Vectors) -> Vectors {
+  claim every hub_count: Size {
+    if @has_hubs(hub_count, (old layout).dimension) { result.agrees_from(hub_count, old layout) }
+  }
+
   for at in 0..@remainders.values.size { layout.values[at] = @layout.values[at].ldexp(-@exponent) }
   layout
 }

@@ -9,6 +9,8 @@ import ./vectors { Vectors }
 // can land on a point together where none of them could alone. If such a cluster has several links
 // to points, it goes to the first.
 pub fn land(network: Network, take layout: Vectors, closing: [Size]) -> Vectors {
+  claim result.agrees_from(network.hub_count, old layout)
+
   var clusters = UnionFind.new()
   for index in closing {
     link = network.links[index]

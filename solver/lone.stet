@@ -14,6 +14,8 @@ pub data Hold { layout: Vectors, strains: Vectors }
 type Trial = holds(Hold) | pulled_off(List<F64>)
 
 fn try_point(network: Network, take layout: Vectors, point: Size) -> Trial {
+  claim if result is :holds(hold) { hold.layout.agrees_from(1, old layout) }
+
   layout.copy_within(point, 0)
   var strains = network.directions(layout)
   weights = network.scaled_weights()
@@ -36,6 +38,8 @@ fn try_point(network: Network, take layout: Vectors, point: Size) -> Trial {
 
 // Tries the point that's nearest to the hub in `layout`.
 pub fn nearest_hold(network: Network, layout: Vectors) -> Hold? {
+  claim if result is some(hold) { hold.layout.agrees_from(1, layout) }
+
   var span = List.filled(layout.dimension, 0.0), nearest = 1, least = F64.infinity()
   for point in 1..layout.count {
     set_difference(edit span, layout.at(0), layout.at(point))
@@ -51,6 +55,8 @@ pub fn nearest_hold(network: Network, layout: Vectors) -> Hold? {
 // line. Averaging can't be relied on there, since the total may be all but level for a long way,
 // and the nearest point then needn't be the right one.
 pub fn bisect(network: Network, layout: Vectors) -> Hold? {
+  claim if result is some(hold) { hold.layout.agrees_from(1, layout) }
+
   var candidates = List.filled_by(network.links.size, i => Candidate { point: i + 1, ahead: 0.0 })
   var point: Size = 1, span = List.filled(layout.dimension, 0.0), is_first = true
   loop {

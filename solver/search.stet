@@ -22,6 +22,7 @@ const finest_tolerance = 1e-14
 
 pub fn search(take descent: Descent, wanted: F64, max_rounds: Size?) -> Search {
   claim if max_rounds is some(limit) { Averaging.round.calls.size <= limit }
+  claim result.descent.has_origin_of(old descent)
 
   // A lone hub that stopped early could be nearer to another point than to the one that would hold
   // it. It only takes a few more rounds to go all the way.
@@ -35,6 +36,7 @@ pub fn search(take descent: Descent, wanted: F64, max_rounds: Size?) -> Search {
 
 fn Search.run(edit self, max_rounds: Size?) {
   claim if max_rounds is some(limit) { Averaging.round.calls.size <= limit }
+  claim @descent.has_origin_of(old @descent)
 
   is_lone = @descent.network.hub_count == 1
   if is_lone and @accept_hold(lone.bisect(@descent.network, @descent.layout)) { return }
@@ -46,6 +48,8 @@ fn Search.run(edit self, max_rounds: Size?) {
   while not (@is_settled or averaging.is_exhausted() or max_rounds == rounds) {
     invariant Averaging.round.calls.size == rounds
     invariant if max_rounds is some(limit) { rounds <= limit }
+    invariant @descent.has_origin_of(old @descent)
+    invariant averaging.has_hubs(@descent.network.hub_count, @descent.layout.dimension)
 
     averaging.round(@descent.network)
     averaged = averaging.proposal(@descent.layout)
@@ -60,6 +64,10 @@ fn Search.run(edit self, max_rounds: Size?) {
 
 // Returns true if a lone hub is now on a point that holds it, which no more rounds could better.
 fn Search.accept_hold(edit self, take found: lone.Hold?) -> Bool {
+  proved require if found is some(hold) {
+    hold.layout.agrees_from(@descent.network.hub_count, @descent.start)
+  }
+
   hold = take found else return false
   if not @descent.offer(hold.layout) { return false }
   @consider_pulls(Strains.capped(hold.strains))

@@ -17,6 +17,23 @@ pub fn Vectors.of(rows: [List<F64>], dimension: Size) -> Vectors {
 
 pub fn Vectors.at(self, index: Size) -> edit [F64] { @values.chunk(index, @dimension) }
 
+// What `at` returns, for proofs. It's empty where `at` would panic.
+pub spec fn Vectors.row(self, index: Int) -> [F64] {
+  first = index * @dimension
+  if 0 <= first and first + @dimension <= @values.size {
+    @values[first..first + @dimension]
+  } else {
+    []
+  }
+}
+
+// The two have the same shape, and the same vectors from index `first` on.
+pub spec fn Vectors.agrees_from(self, first: Int, other: Vectors) -> Bool {
+  @count == other.count
+    and @dimension == other.dimension
+    and every index in first..@count { identical(@row(index), other.row(index)) }
+}
+
 pub fn Vectors.push(edit self, vector: [F64]) {
   require vector.size == @dimension
 
@@ -25,7 +42,16 @@ pub fn Vectors.push(edit self, vector: [F64]) {
 }
 
 pub fn Vectors.copy_within(edit self, from: Size, to: Size) {
-  for k in 0..@dimension { @at(to)[k] = @at(from)[k] }
+  claim @agrees_from(to + 1, old self)
+
+  for k in 0..@dimension {
+    invariant @values.size == old @values.size
+    invariant every at in (to + 1) * @dimension..@values.size {
+      identical(@values[at], (old @values)[at])
+    }
+
+    @at(to)[k] = @at(from)[k]
+  }
 }
 
 pub fn dot(a: [F64], b: [F64]) -> F64 {
