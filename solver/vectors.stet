@@ -17,6 +17,8 @@ pub fn Vectors.of(rows: [List<F64>], dimension: Size) -> Vectors {
 
 pub fn Vectors.at(self, index: Size) -> edit [F64] { @values.chunk(index, @dimension) }
 
+pub spec fn Vectors.is_whole(self) -> Bool { @values.size == @count * @dimension }
+
 // What `at` returns, for proofs. It's empty where `at` would panic.
 pub spec fn Vectors.row(self, index: Int) -> [F64] {
   first = index * @dimension
@@ -36,6 +38,11 @@ pub spec fn Vectors.agrees_from(self, first: Int, other: Vectors) -> Bool {
 
 pub fn Vectors.push(edit self, vector: [F64]) {
   require vector.size == @dimension
+  claim @count == old @count + 1 and @dimension == old @dimension
+  claim if (old self).is_whole() { @is_whole() and identical(@row(old @count), vector) }
+  claim if (old self).is_whole() {
+    every index in 0..old @count { identical(@row(index), (old self).row(index)) }
+  }
 
   @values.extend(vector)
   @count += 1
@@ -43,6 +50,7 @@ pub fn Vectors.push(edit self, vector: [F64]) {
 
 pub fn Vectors.copy_within(edit self, from: Size, to: Size) {
   claim @agrees_from(to + 1, old self)
+  claim @values.size == old @values.size
 
   for k in 0..@dimension {
     invariant @values.size == old @values.size
