@@ -7,6 +7,7 @@ import ./solver/descent { Descent }
 import ./solver/groups
 import ./solver/problem as problems
 import ./solver/search { search }
+import ./solver/totals as sums
 import ./solver/vectors { Vectors }
 
 pub type End = problems.End
@@ -65,6 +66,7 @@ pub fn place(problem: Problem, options: Options = Options {}) -> Placement
   claim if succeeds { result.gap <= options.tolerance * result.total }
   claim (fails Invalid) == not is_sound(problem, options)
   claim if succeeds { has_anchored_positions(problem, result) }
+  claim if succeeds { has_true_totals(problem, result) and never_rises(result) }
 
   placement = place_best_effort(problem, options)
   if not placement.gap <= options.tolerance * placement.total { fail Unsolved.gap_too_wide }
@@ -76,6 +78,7 @@ pub fn place_best_effort(problem: Problem, options: Options = Options {}) -> Pla
     fails Invalid | Unsolved {
   claim (fails Invalid) == not is_sound(problem, options)
   claim if succeeds { has_anchored_positions(problem, result) }
+  claim if succeeds { has_true_totals(problem, result) and never_rises(result) }
 
   problems.check(problem)
   if not 0.0 <= options.tolerance <= 1.0 { fail Invalid.tolerance }
@@ -84,13 +87,22 @@ pub fn place_best_effort(problem: Problem, options: Options = Options {}) -> Pla
   var positions = Vectors.zeros(problem.hub_count, problem.dimension())
   var pulls = List.filled(problem.links.size, List.filled(problem.dimension(), 0.0))
   var floors = List<F64>(), histories = List<List<F64>>()
-  for group in take groups.split(problem, is_anchored) {
+  all_groups = groups.split(problem, is_anchored)
+  spec parts = all_groups
+  spec var layouts = List<Vectors>()
+  for at, group in take all_groups {
+    invariant histories.size == at and layouts.size == at
+    invariant positions.dimension == problem.dimension()
+    invariant every done in 0..at { sums.is_history(histories[done], parts[done], layouts[done]) }
+    invariant every done in 0..at { positions.has_rows(parts[done].hubs, layouts[done]) }
+
     descent = Descent.new(take group.network, take group.start)
     if not descent.total().is_finite() { fail Unsolved.too_large }
 
     // Half the tolerance leaves room for rounding when the groups are added up.
     found = search(descent, options.tolerance / 2.0, options.max_rounds)
-    for node, hub in group.hubs { positions.at(hub).copy_from(found.descent.layout.at(node)) }
+    positions.set_rows(group.hubs, found.descent.layout)
+    spec layouts = layouts + [found.descent.layout]
     for index, source in group.sources {
       weight = problem.links[source.link].weight
       factor = if source.is_reversed { -weight } else { weight }
@@ -103,16 +115,39 @@ pub fn place_best_effort(problem: Problem, options: Options = Options {}) -> Pla
 
   totals = side_by_side(histories)
   if not totals[0].is_finite() { fail Unsolved.too_large }
-  total = totals[totals.size - 1]
-  Placement {
-    positions: List.filled_by(problem.hub_count, hub => {
-      if is_anchored[hub] { some(copy positions.at(hub)) } else { none }
-    }),
-    pulls,
-    total,
-    gap: gap_between(total, math.exact_sum(floors)),
-    totals,
+
+  // No group's total rises, and their exact sum is rounded once, which keeps its order.
+  for step in 1..totals.size {
+    if not totals[step] <= totals[step - 1] { panic("a sum rose though none of its parts did") }
   }
+
+  total = totals[totals.size - 1]
+  found_positions = List.filled_by(problem.hub_count, hub => {
+    if is_anchored[hub] { some(copy positions.at(hub)) } else { none }
+  })
+
+  spec layout = found_positions.map(position => position else [])
+  proof sums.histories_add_up(problem, is_anchored, layout, parts, layouts, histories, totals)
+  gap = gap_between(total, math.exact_sum(floors))
+  Placement { positions: found_positions, pulls, total, gap, totals }
+}
+
+// The total is that of the positions, and the first of the totals is that of the caller's start.
+spec fn has_true_totals(problem: Problem, placement: Placement) -> Bool {
+  is_anchored = placement.positions.map(position => position is not none)
+  layout = placement.positions.map(position => position else [])
+  first = placement.totals.first() else return false
+  sums.is_total(placement.total, problem, is_anchored, layout)
+    and if problem.start is some(start) { sums.is_total(first, problem, is_anchored, start) }
+}
+
+// No step raises the total, so the answer is no worse than the start.
+spec fn never_rises(placement: Placement) -> Bool {
+  totals = placement.totals
+  totals.size > 0
+    and identical(placement.total, totals[totals.size - 1])
+    and placement.total <= totals[0]
+    and every step in 1..totals.size { totals[step] <= totals[step - 1] }
 }
 
 spec fn is_sound(problem: Problem, options: Options) -> Bool {
@@ -121,6 +156,9 @@ spec fn is_sound(problem: Problem, options: Options) -> Bool {
 
 spec fn has_anchored_positions(problem: Problem, placement: Placement) -> Bool {
   groups.marks_chains(problem, placement.positions.map(position => position is not none))
+    and every position in placement.positions {
+      if position is some(coordinates) { coordinates.size == problem.dimension() }
+    }
 }
 
 // Returns the problem of one hub with a link to each point, in order. Without weights, each is 1.
@@ -171,8 +209,16 @@ fn gap_between(total: F64, floor: F64) -> F64 {
 
 // Adds up the groups' totals step by step. A group that has finished stays at its last total.
 fn side_by_side(histories: [List<F64>]) -> List<F64> {
+  proved require every totals in histories { totals.size > 0 }
+  claim sums.sums_the_ends(result, histories)
+
   var steps = 1
-  for totals in histories { steps = max(steps, totals.size) }
+  for done, totals in histories {
+    invariant steps >= 1 and every earlier in histories[..done] { earlier.size <= steps }
+
+    steps = max(steps, totals.size)
+  }
+
   List.filled_by(steps, step => {
     math.exact_sum(histories.map(totals => totals[min(step, totals.size - 1)]))
   })

@@ -10,9 +10,9 @@ pub type Descent {
   // The total at the start, and after each accepted step.
   pub readonly totals: List<F64>,
 }
-  claim @totals.size > 0 and identical(@totals[@totals.size - 1], @network.total(@layout))
+  claim @totals.size > 0 and identical(@totals[@totals.size - 1], @network.spec_total(@layout))
   claim every step in 1..@totals.size { @totals[step] <= @totals[step - 1] }
-  claim identical(@totals[0], @network.total(@start))
+  claim identical(@totals[0], @network.spec_total(@start))
   // No step lowers the total by moving a fixed point.
   claim @layout.agrees_from(@network.hub_count, @start)
 

@@ -89,12 +89,11 @@ pub fn split(problem: Problem, is_anchored: [Bool]) -> List<Group> {
   proved require problems.makes_sense(problem) and marks_chains(problem, is_anchored)
   claim every group in result { group.is_part_of(problem) and group.begins_at(problem.start) }
   claim share_no_hub(result)
-
-  // No link is lost or counted twice.
-  claim every index, link in problem.links {
-    result.sum(group => group.sources.count(source => source.link == index))
-      == if counts(link, is_anchored) { 1 } else { 0 }
+  claim every group in result {
+    every hub in group.hubs { is_anchored[hub] }
   }
+
+  claim has_each_link_once(result.map(group => group.sources), problem, is_anchored)
 
   first_hubs = first_linked_hubs(problem)
   var groups: List<Group> = [empty_group(problem)]
@@ -260,8 +259,20 @@ fn Group.start_on_heaviest_point(edit self) {
   for hub in 0..@network.hub_count { @start.copy_within(heaviest.to, hub) }
 }
 
+// No link is lost or counted twice.
+pub spec fn has_each_link_once(
+  batches: [List<Source>],
+  problem: Problem,
+  is_anchored: [Bool],
+) -> Bool {
+  every index, link in problem.links {
+    batches.sum(batch => batch.count(source => source.link == index))
+      == if counts(link, is_anchored) { 1 } else { 0 }
+  }
+}
+
 // A link counts in the total if it has a weight, two different ends, and a chain to a fixed point.
-pub spec fn counts(link: problems.Link, is_anchored: [Bool]) -> Bool {
+spec fn counts(link: problems.Link, is_anchored: [Bool]) -> Bool {
   link.weight > 0.0 and link.from != link.to and is_marked(is_anchored, link.from)
 }
 

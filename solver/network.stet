@@ -33,9 +33,35 @@ pub fn Link.length(self, layout: Vectors) -> Wide {
 
 // Returns the total weighted distance, which isn't finite if it's too large for an F64.
 pub fn Network.total(self, layout: Vectors) -> F64 {
+  claim identical(result, @spec_total(layout))
+
   var total = Wide {}
-  for link in @links { total.add_product(link.weight, link.length(layout)) }
+  for done, link in @links {
+    invariant identical(total, sum_of(@terms(layout)[..done]))
+
+    total.add_product(link.weight, link.length(layout))
+  }
+
   total.value()
+}
+
+pub spec fn Network.spec_total(self, layout: Vectors) -> F64 { sum_of(@terms(layout)).value() }
+
+// What one link adds to a total: its weight times the distance between two positions.
+pub spec data Term { weight: F64, from: List<F64>, to: List<F64> }
+
+pub spec fn Network.terms(self, layout: Vectors) -> [Term] {
+  @links.map(link => Term {
+    weight: link.weight,
+    from: layout.row(link.from),
+    to: layout.row(link.to),
+  })
+}
+
+pub spec fn sum_of(terms: [Term]) -> Wide {
+  last = terms.last() else return Wide {}
+  if not last.from.size == last.to.size <= Size.max_items() { return Wide {} }
+  sum_of(terms[..terms.size - 1]).plus_product(last.weight, precise.distance(last.from, last.to))
 }
 
 // Returns how much the total rises from one layout to another. It's worked out from how far the

@@ -28,11 +28,18 @@ pub fn Wide.add_product(edit self, a: F64, b: Wide) {
   @low += a.mul_add(b.high, -product) + a * b.low
 }
 
+// The same as a value, which a proof can use.
+pub fn Wide.plus_product(take self, a: F64, b: Wide) -> Wide {
+  @add_product(a, b)
+  self
+}
+
 pub fn Wide.value(self) -> F64 { @high + @low }
 
 // Returns the straight-line distance, which isn't finite if it's too large for an F64.
 pub fn distance(from: [F64], to: [F64]) -> Wide {
   require from.size == to.size
+  claim never panics
 
   var largest = 0.0
   for k, x in to { largest = max(largest, (x - from[k]).abs()) }

@@ -48,6 +48,40 @@ pub fn Vectors.push(edit self, vector: [F64]) {
   @count += 1
 }
 
+// Copies the first vectors of `from` to the given indexes.
+pub fn Vectors.set_rows(edit self, indexes: [Size], from: Vectors) {
+  proved require every j in 0..indexes.size {
+    every i in 0..j { indexes[i] != indexes[j] }
+  }
+
+  claim @has_rows(indexes, from) and @dimension == old @dimension
+  claim every other: Size {
+    indexes.has(other) or identical(@row(other), (old self).row(other))
+  }
+
+  for done, index in indexes {
+    invariant @has_rows(indexes[..done], from)
+    invariant every other: Size {
+      indexes.has(other) or identical(@row(other), (old self).row(other))
+    }
+
+    @set(index, from.at(done))
+  }
+}
+
+pub spec fn Vectors.has_rows(self, indexes: [Size], from: Vectors) -> Bool {
+  every at, index in indexes { identical(@row(index), from.row(at)) }
+}
+
+fn Vectors.set(edit self, index: Size, vector: [F64]) {
+  claim identical(@row(index), vector) and @dimension == old @dimension
+  claim every other: Size {
+    other == index or identical(@row(other), (old self).row(other))
+  }
+
+  @at(index).copy_from(vector)
+}
+
 pub fn Vectors.copy_within(edit self, from: Size, to: Size) {
   claim @agrees_from(to + 1, old self)
   claim @values.size == old @values.size
