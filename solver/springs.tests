@@ -8,6 +8,14 @@ fn stiffness_of(link: Link, width: Int) -> List<F64> {
 }
 
 test "the springs hold the forces on every hub" (pairs: List<(Node, Node, u8)>, loads: [i8; 12]) {
+  expect_held(pairs, loads)
+}
+
+test "they hold them across many parallel links too" {
+  expect_held(List.filled(154, (4, 2, 233)), [113, 0, 112, 56, 113, 113, 113, 113, 56, 0, 113, 106])
+}
+
+fn expect_held(pairs: [(Node, Node, u8)], loads: [i8; 12]) {
   // Node 6 is a fixed point, and a chain of links through all the hubs ends there.
   var links = List.filled_by(6, hub => Link { from: hub, to: hub + 1, weight: 1.0 })
   for (a, b, weight) in pairs {
@@ -42,7 +50,12 @@ test "the springs hold the forces on every hub" (pairs: List<(Node, Node, u8)>, 
     }
   }
 
-  expect forces.values[..12].all(x => x.abs() < 1e-8)
+  for hub in 0..6 {
+    // Where a hub's links are very stiff, the last digit of its move is worth more than 1e-8.
+    stiffness = links.filter(link => link.from == hub or link.to == hub).sum(link => link.weight)
+    rounding = 4.0 * F64.epsilon() * stiffness * vectors.length(moves.at(hub))
+    expect forces.at(hub).all(x => x.abs() < max(1e-8, rounding))
+  }
 }
 
 test "a very stiff spring doesn't hide a soft one" {
