@@ -10,6 +10,8 @@
 //
 // Nothing here trusts the search, so poor strains can only make the floor lower.
 
+part audit
+
 import ./network { Network }
 import ./precise { Wide }
 import ./vectors { Vectors, length, set_difference }
@@ -57,8 +59,18 @@ fn is_stronger(a: Branch, b: Branch) -> Bool { a.strength > b.strength }
 // Strains that no link is too weak for.
 pub type Strains { pub readonly vectors: Vectors }
 
+// No strain is longer than 1, apart from rounding.
+spec fn Strains.are_capped(self) -> Bool {
+  origin = List.filled(@vectors.dimension, 0.0)
+  every index in 0..@vectors.count {
+    precise.distance(origin, @vectors.at(index)).value() <= 1.0 + 2.0 * F64.epsilon()
+  }
+}
+
 // Shortens each vector that's longer than 1, and drops any that isn't finite.
 pub fn Strains.capped(take vectors: Vectors) -> Strains {
+  tested claim result.are_capped()
+
   origin = List.filled(vectors.dimension, 0.0)
   for index in 0..vectors.count {
     edit strain = vectors.at(index)
@@ -79,6 +91,14 @@ const smallest_float = (1.0).ldexp(-1074)
 
 // Returns a number that the least possible total isn't under. `total` is that of `layout`.
 pub fn Tree.floor(self, network: Network, layout: Vectors, total: F64, strains: Strains) -> F64 {
+  proved require identical(total, network.spec_total(layout))
+  claim result >= 0.0
+
+  // Each floor that a test works out is confirmed, against every layout, in exact arithmetic.
+  tested claim if result > 0.0 and self == Tree.new(network) and strains.are_capped() {
+    @certify(network, layout, strains, result).holds()
+  }
+
   var products = Wide {}, span = List.filled(layout.dimension, 0.0)
   for index, link in network.links {
     set_difference(edit span, layout.at(link.from), layout.at(link.to))
