@@ -65,6 +65,7 @@ pub fn place(problem: Problem, options: Options = Options {}) -> Placement
     fails Invalid | Unsolved {
   claim if succeeds { result.gap <= options.tolerance * result.total }
   claim (fails Invalid) == not is_sound(problem, options)
+  claim if fails Invalid(reason) { is_true_reason(problem, options, reason) }
   claim if succeeds { has_anchored_positions(problem, result) }
   claim if succeeds { has_true_totals(problem, result) and never_rises(result) }
 
@@ -77,8 +78,10 @@ pub fn place(problem: Problem, options: Options = Options {}) -> Placement
 pub fn place_best_effort(problem: Problem, options: Options = Options {}) -> Placement
     fails Invalid | Unsolved {
   claim (fails Invalid) == not is_sound(problem, options)
+  claim if fails Invalid(reason) { is_true_reason(problem, options, reason) }
   claim if succeeds { has_anchored_positions(problem, result) }
   claim if succeeds { has_true_totals(problem, result) and never_rises(result) }
+  claim never fails Unsolved.gap_too_wide
 
   problems.check(problem)
   if not 0.0 <= options.tolerance <= 1.0 { fail Invalid.tolerance }
@@ -152,6 +155,11 @@ spec fn never_rises(placement: Placement) -> Bool {
 
 spec fn is_sound(problem: Problem, options: Options) -> Bool {
   problems.makes_sense(problem) and 0.0 <= options.tolerance <= 1.0
+}
+
+spec fn is_true_reason(problem: Problem, options: Options, reason: Invalid) -> Bool {
+  problems.has_fault(problem, reason)
+    or (reason is :tolerance and not 0.0 <= options.tolerance <= 1.0)
 }
 
 spec fn has_anchored_positions(problem: Problem, placement: Placement) -> Bool {

@@ -79,6 +79,25 @@ test "bad input is refused" {
   expect place(square(), Options { tolerance: each(-1e-9, 1.5, F64.nan()) }) fails Invalid.tolerance
 }
 
+test "a refusal says what's wrong, and where" {
+  (reason, words) = each(
+    (Invalid.point_dimension(7), "point 7 doesn't have as many coordinates"),
+    (Invalid.point_not_finite(7), "point 7 has a coordinate that isn't finite"),
+    (Invalid.link_end(7), "link 7 names a hub or a point"),
+    (Invalid.link_weight(7), "link 7 has a weight"),
+    (Invalid.start_count, "one position for each hub"),
+    (Invalid.start_dimension(7), "hub 7 has the wrong number"),
+    (Invalid.start_not_finite(7), "hub 7 has a coordinate that isn't finite"),
+    (Invalid.weight_count, "one weight for each point"),
+    (Invalid.tolerance, "from 0 to 1"),
+  )
+
+  expect "{reason}".contains(words)
+}
+
+expect "{Unsolved.too_large}".contains("too large")
+expect "{Unsolved.gap_too_wide}".contains("before the tolerance was met")
+
 test "a total that doesn't fit in an F64 is refused" {
   links: List<Link> = [link(:hub(0), :point(0)), link(:hub(0), :point(1))]
   expect place(Problem {

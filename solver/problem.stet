@@ -51,6 +51,7 @@ pub fn Problem.dimension(self) -> Size {
 
 pub fn check(problem: Problem) fails Invalid {
   claim succeeds == makes_sense(problem)
+  claim if fails reason { has_fault(problem, reason) }
 
   dimension = problem.dimension()
   for i, point in problem.points {
@@ -84,6 +85,23 @@ pub spec fn makes_sense(problem: Problem) -> Bool {
     and (if problem.start is some(start) {
       start.size == problem.hub_count and are_positions(start, problem.dimension())
     })
+}
+
+// The problem really has the fault that the reason names, at the index that it gives.
+pub spec fn has_fault(problem: Problem, reason: Invalid) -> Bool {
+  start = problem.start else []
+  match reason {
+    :point_dimension(i) => problem.points.get(i) is some(at) and at.size != problem.dimension()
+    :point_not_finite(i) => problem.points.get(i) is some(at) and any x in at { not x.is_finite() }
+    :link_end(i) => problem.links.get(i) is some(link)
+      and not (is_end_of(problem, link.from) and is_end_of(problem, link.to))
+    :link_weight(i) =>
+      problem.links.get(i) is some(link) and not (link.weight.is_finite() and link.weight >= 0.0)
+    :start_count => problem.start is not none and start.size != problem.hub_count
+    :start_dimension(i) => start.get(i) is some(at) and at.size != problem.dimension()
+    :start_not_finite(i) => start.get(i) is some(at) and any x in at { not x.is_finite() }
+    :weight_count | :tolerance => false
+  }
 }
 
 spec fn are_positions(positions: [List<F64>], dimension: Int) -> Bool {
