@@ -27,6 +27,18 @@ test "on a line, the slightest extra weight decides, wherever the hub starts" {
   expect place(problem).positions[0] == [30.0, 40.0]
 }
 
+test "on a line, the hub needs no rounds to find its point" {
+  points: List<List<F64>> = List.filled_by(9, i => [3.0 * F64(i), 4.0 * F64(i)])
+  found = place(lone_hub(points), Options { max_rounds: 0 })
+  expect found.positions[0] == points[4]
+}
+
+test "a hub steps onto the point that holds it as soon as that's the nearest" {
+  points: List<List<F64>> = [[4.0, -6.0], [0.0, -3.0], [-5.0, -8.0], [9.0, 1.0], [-9.0, 0.0]]
+  found = place(lone_hub(points, [5.0, 7.0, 9.0, 9.0, 7.0]), Options { max_rounds: 1 })
+  expect found.positions[0] == points[1]
+}
+
 test "in one dimension it's the ordinary median" (values: List<i8>, last: i8) {
   odd = values[..values.size / 2 * 2].map(x => F64(x)) + [F64(last)]
   expect median(odd.map(x => List.filled(1, x))) == [odd.sorted()[odd.size / 2]]
