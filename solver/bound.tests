@@ -43,3 +43,45 @@ test "a strain that isn't finite is dropped" {
   strains = Vectors.of([[F64.nan(), 0.0], [1.0, F64.infinity()], [3.0, 4.0]], 2)
   expect Strains.capped(strains).vectors.values == [0.0, 0.0, 0.0, 0.0, 0.6, 0.8]
 }
+
+// Hubs 0, 1 and 2 are together, 10 away from the only point, so the least total is 0. Links of no
+// length have large pulls that cancel, and in their midst is a small one on hub 1 that doesn't.
+test "a leftover pull isn't lost among much larger ones" {
+  (heavy, middling, light) = each((1.0, 1e-17, 1e-20), (1.0, 1e-17, 1e-40), (1.0, 1e-17, 1e-60))
+  pulls: List<(Size, Size, F64, F64)> = [
+    (1, 2, heavy, 0.5),
+    (1, 2, middling, 0.5),
+    (1, 3, light, -1.0),
+    (1, 2, middling, -0.5),
+    (1, 2, heavy, -0.5),
+    (0, 1, heavy, 0.0),
+    (0, 3, 2.0 * light, 0.0),
+  ]
+
+  expect floor_of_gathered(pulls[..each(6, 7)]) == 0.0
+}
+
+test "a leftover pull isn't lost to underflow" {
+  expect floor_of_gathered([(0, 1, 1e300, 0.0), (1, 2, 1e300, 0.0), (0, 3, 5e-24, -0.4)]) == 0.0
+}
+
+// Each link is its ends, its weight and its strain.
+fn floor_of_gathered(pulls: [(Size, Size, F64, F64)]) -> F64 {
+  links = pulls.map(((from, to, weight, _)) => Link { from, to, weight })
+  network = Network { hub_count: 3, links }
+  layout = Vectors.of([[10.0], [10.0], [10.0], [0.0]], 1)
+  strains = Vectors { count: pulls.size, dimension: 1, values: pulls.map(pull => pull.3) }
+  Tree.new(network).floor(network, layout, network.total(layout), Strains.capped(strains))
+}
+
+test "a leftover pull is passed on with all of its digits" {
+  // Hub 2's small pull is in the low part of its sum, beside a large one that hub 1 cancels.
+  pulls: List<(Size, Size, F64, F64)> = [
+    (1, 2, 1.0, 0.5),
+    (2, 3, 1e-20, -1.0),
+    (0, 1, 1.0, 0.0),
+    (0, 3, 2e-20, 0.0),
+  ]
+
+  expect floor_of_gathered(pulls) == 0.0
+}

@@ -22,3 +22,30 @@ test "the rise sees a move that an outlier hides from the total" {
   expect lone_hub().total(before) == lone_hub().total(after)
   expect lone_hub().rise(before, after) == -0.5
 }
+
+test "the rise is right for lengths whose sum would overflow" {
+  before = Vectors.of([[0.0], [1.5e308], [1.0]], 1)
+  after = Vectors.of([[-1.0], [1.5e308], [1.0]], 1)
+  expect lone_hub().rise(before, after) == 3.0
+}
+
+// A light link lies between two heavy ones that cancel.
+fn seesaw() -> Network {
+  weights = [1e20, 1.0, 1e20]
+  Network {
+    hub_count: 1,
+    links: List.filled_by(3, i => Link { from: 0, to: i + 1, weight: weights[i] }),
+  }
+}
+
+test "heavy links that cancel don't hide a light one" {
+  before = Vectors.of([[0.0], [-4.0], [-4.0], [4.0]], 1)
+  after = Vectors.of([[1.0], [-4.0], [-4.0], [4.0]], 1)
+  expect seesaw().rise(before, after) == 1.0
+  expect seesaw().net_pulls([1e20, 1.0, 1e20], seesaw().directions(before)).values == [-1.0]
+}
+
+test "scaling the weights keeps their ratios exact" {
+  weights = seesaw().scaled_weights()
+  expect 0.5 <= weights[0] < 1.0 and weights[1].frexp().0 == 0.5 and weights[0] == 1e20 * weights[1]
+}

@@ -28,3 +28,9 @@ test "a distance has about twice the digits of an F64" (from: [i32; 3], to: [i32
   low = exact.sub(high).to_float() else panic("it's small")
   expect low.is_near(found.low.ldexp(60), 2.0)
 }
+
+test "adding one wide sum to another keeps both of their low parts" {
+  var total = sum(1e20, 1.0)
+  total.add_wide(sum(-1e20, 2.0))
+  expect total.value() == 3.0
+}

@@ -4,3 +4,6 @@ test "a length neither overflows nor underflows" {
 }
 
 expect length([]) == 0.0 and length([0.0, 0.0]) == 0.0
+
+// These squares are subnormal, so they have few digits.
+expect length([3e-160, 4e-160]).is_near(5e-160, 1e-175)

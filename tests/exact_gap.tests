@@ -102,3 +102,15 @@ test "a group that's far from settled doesn't round the gap down" {
   found = place_best_effort(problem, Options { max_rounds: 0 })
   expect found.total - found.gap <= 10_000.0
 }
+
+test "many small groups beside a large one don't round the floor up" {
+  // An F64 near 2^60 is a multiple of 256, so adding 130 to it at a time would add 256.
+  var links: List<Link> = [Link { from: :point(0), to: :point(2) }]
+  for hub in 0..256 {
+    links += [Link { from: :hub(hub), to: :point(0) }, Link { from: :hub(hub), to: :point(1) }]
+  }
+
+  large = (1.0).ldexp(60)
+  found = place_best_effort(Problem { points: [[0.0], [130.0], [large]], hub_count: 256, links })
+  expect found.total == large + 256.0 * 130.0 and found.gap >= 0.0
+}
