@@ -68,6 +68,7 @@ pub fn place(problem: Problem, options: Options = Options {}) -> Placement
   claim if fails Invalid(reason) { is_true_reason(problem, options, reason) }
   claim if succeeds { has_anchored_positions(problem, result) }
   claim if succeeds { has_true_totals(problem, result) and never_rises(result) }
+  claim if succeeds { identical(result, place_best_effort(problem, options)) }
 
   placement = place_best_effort(problem, options)
   if not placement.gap <= options.tolerance * placement.total { fail Unsolved.gap_too_wide }
@@ -82,6 +83,7 @@ pub fn place_best_effort(problem: Problem, options: Options = Options {}) -> Pla
   claim if succeeds { has_anchored_positions(problem, result) }
   claim if succeeds { has_true_totals(problem, result) and never_rises(result) }
   claim never fails Unsolved.gap_too_wide
+  claim before search(_, _, max_rounds) { max_rounds == options.max_rounds }
 
   problems.check(problem)
   if not 0.0 <= options.tolerance <= 1.0 { fail Invalid.tolerance }

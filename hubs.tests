@@ -69,6 +69,19 @@ test "no rounds leave linked hubs at their start, and one round is one step" {
   expect place_best_effort(problem, Options { max_rounds: 1 }).totals.size == 2
 }
 
+test "a looser tolerance ends the search sooner" {
+  rough = place(square(), Options { tolerance: 0.01 })
+  expect rough.gap > 1e-9 * rough.total and rough.totals.size < place(square()).totals.size
+}
+
+test "a round still takes its average when landing would raise the total" {
+  points: List<List<F64>> = [[7.0, 6.0], [2.0, 9.0], [9.0, -6.0], [-8.0, -8.0], [-9.0, 0.0]]
+  weights = [8.0, 1.0, 7.0, 5.0, 5.0]
+  links = List.filled_by(5, i => link(:hub(i % 2), :point(i), weights[i]))
+  problem = Problem { points, hub_count: 2, links: links + [link(:hub(0), :hub(1), 4.0)] }
+  expect place_best_effort(problem, Options { max_rounds: 3 }).total <= 1.01 * place(problem).total
+}
+
 test "the totals begin with that of the caller's start" {
   found = place(Problem { ..square(), start: [[0.0, 0.5], [1.0, 0.5]] })
   expect found.totals[0] == 3.0 and found.totals.last() == found.total
@@ -113,6 +126,10 @@ test "a total that doesn't fit in an F64 is refused" {
     hub_count: 1,
     links: both,
   }) fails Unsolved.too_large
+}
+
+test "a total that only just fits is accepted" {
+  expect place(lone_hub([[0.0], [1.79e308]], [2.0, 1.0])).total == 1.79e308
 }
 
 test "hubs that are tied strongly enough end exactly on each other" {

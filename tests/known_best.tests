@@ -113,6 +113,19 @@ test "the gap covers the saving after any round" (seed: u32, count: HubCount, d:
   expect found.total - found.gap <= built.least * (1.0 + 1e-15)
 }
 
+test "one more round never leaves a worse total or floor" (
+  seed: u32,
+  count: HubCount,
+  d: Dimension,
+) {
+  problem = known(seed, count, d, 1.5).problem
+  rounds = Size(seed % 40)
+  before = place_best_effort(problem, Options { tolerance: 0.0, max_rounds: rounds })
+  after = place_best_effort(problem, Options { tolerance: 0.0, max_rounds: rounds + 1 })
+  expect after.total <= before.total
+  expect after.gap <= before.gap + 2.0 * F64.epsilon() * before.total
+}
+
 test "a start that's already the best isn't spoiled" (seed: u32, count: HubCount, d: Dimension) {
   built = known(seed, count, d, 1.0)
   found = place(Problem { ..built.problem, start: built.best })
