@@ -44,7 +44,7 @@ test "a strain that isn't finite is dropped" {
   expect Strains.capped(strains).vectors.values == [0.0, 0.0, 0.0, 0.0, 0.6, 0.8]
 }
 
-// Hubs 0, 1 and 2 are together, 10 away from the only point, so the least total is 0. Links of no
+// Hubs 0, 1 and 2 are together, far from the only point, so the least total is 0. Links of no
 // length have large pulls that cancel, and in their midst is a small one on hub 1 that doesn't.
 test "a leftover pull isn't lost among much larger ones" {
   (heavy, middling, light) = each((1.0, 1e-17, 1e-20), (1.0, 1e-17, 1e-40), (1.0, 1e-17, 1e-60))
@@ -69,7 +69,7 @@ test "a leftover pull isn't lost to underflow" {
 fn floor_of_gathered(pulls: [(Size, Size, F64, F64)]) -> F64 {
   links = pulls.map(((from, to, weight, _)) => Link { from, to, weight })
   network = Network { hub_count: 3, links }
-  layout = Vectors.of([[10.0], [10.0], [10.0], [0.0]], 1)
+  layout = Vectors.of([[1e6], [1e6], [1e6], [0.0]], 1)
   strains = Vectors { count: pulls.size, dimension: 1, values: pulls.map(pull => pull.3) }
   Tree.new(network).floor(network, layout, network.total(layout), Strains.capped(strains))
 }
