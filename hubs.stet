@@ -97,7 +97,6 @@ pub fn place_best_effort(problem: Problem, options: Options = Options {}) -> Pla
   spec var layouts = List<Vectors>()
   for at, group in take all_groups {
     invariant histories.size == at and layouts.size == at
-    invariant positions.dimension == problem.dimension()
     invariant every done in 0..at { sums.is_history(histories[done], parts[done], layouts[done]) }
     invariant every done in 0..at { positions.has_rows(parts[done].hubs, layouts[done]) }
 

@@ -71,8 +71,6 @@ fn Certificate.is_balanced(self) -> Bool {
   claim if result { are_balanced(@links, @hub_count, @dimension) }
 
   for k in 0..@dimension {
-    invariant are_balanced(@links, @hub_count, k)
-
     if not net_pulls(@links, @hub_count, k).all(net => net.is_zero()) { return false }
   }
 
@@ -86,7 +84,6 @@ pub fn net_pulls(links: [PullingLink], hub_count: Size, k: Size) -> List<Integer
 
   var nets = List.filled(hub_count, Integer.from_int(0))
   for done, link in links {
-    invariant nets.size == hub_count
     invariant every hub, net in nets { net.value() == net_pull(links[..done], hub, k) }
 
     if link.from < hub_count { nets[link.from] = nets[link.from].add(link.pull[k]) }

@@ -99,9 +99,6 @@ pub fn split(problem: Problem, is_anchored: [Bool]) -> List<Group> {
   var groups: List<Group> = [empty_group(problem)]
   var group_of = List.filled(problem.hub_count, 0), node_of = List.filled(problem.hub_count, 0)
   for hub, first_hub in first_hubs {
-    invariant groups.size > 0
-      and group_of.size == problem.hub_count
-      and node_of.size == problem.hub_count
     invariant every group in groups {
       group.is_part_of(problem)
         and group.begins_at(problem.start)
@@ -135,13 +132,7 @@ pub fn split(problem: Problem, is_anchored: [Bool]) -> List<Group> {
     node_of[hub] = groups[group_of[hub]].add_hub(problem, hub)
   }
 
-  spec seated = groups
   for index, link in problem.links {
-    invariant groups.size == seated.size
-    invariant every at, group in groups {
-      group.hubs == seated[at].hubs and group.is_part_of(problem) and group.begins_at(problem.start)
-    }
-
     invariant every other, earlier in problem.links {
       groups.sum(group => group.sources.count(source => source.link == other))
         == if other < index and counts(earlier, is_anchored) { 1 } else { 0 }

@@ -48,7 +48,6 @@ fn Search.run(edit self, max_rounds: Size?) {
   while not (@is_settled or averaging.is_exhausted() or max_rounds == rounds) {
     invariant Averaging.round.calls.size == rounds
     invariant if max_rounds is some(limit) { rounds <= limit }
-    invariant @descent.has_origin_of(old @descent)
     invariant averaging.has_hubs(@descent.network.hub_count, @descent.layout.dimension)
 
     averaging.round(@descent.network)

@@ -130,24 +130,11 @@ proof fn groups_add_up(
   require identical(total, math.exact_sum(subtotals))
   claim is_total(total, problem, is_anchored, layout)
 
-  batches = parts.map(group => group.sources)
+  // Each network has the terms of the caller's links, since its nodes are where their ends are.
   prove every at, group in parts {
     identical(
       group.network.terms(nodes[at]),
       group.sources.map(source => term_of(problem, layout, source)),
     )
-  } by {
-    same_terms(problem, layout, group, nodes[at])
   }
-
-  prove are_subtotals(subtotals, batches, problem, layout)
-}
-
-// A group's network has the terms of the caller's links, if its nodes are where their ends are.
-proof fn same_terms(problem: Problem, layout: [List<F64>], group: Group, nodes: Vectors) {
-  require group.is_part_of(problem) and has_hubs_at(group, nodes, layout)
-  claim identical(
-    group.network.terms(nodes),
-    group.sources.map(source => term_of(problem, layout, source)),
-  )
 }

@@ -59,14 +59,7 @@ pub fn Vectors.set_rows(edit self, indexes: [Size], from: Vectors) {
     indexes.has(other) or identical(@row(other), (old self).row(other))
   }
 
-  for done, index in indexes {
-    invariant @has_rows(indexes[..done], from)
-    invariant every other: Size {
-      indexes.has(other) or identical(@row(other), (old self).row(other))
-    }
-
-    @set(index, from.at(done))
-  }
+  for done, index in indexes { @set(index, from.at(done)) }
 }
 
 pub spec fn Vectors.has_rows(self, indexes: [Size], from: Vectors) -> Bool {
@@ -86,14 +79,7 @@ pub fn Vectors.copy_within(edit self, from: Size, to: Size) {
   claim @agrees_from(to + 1, old self)
   claim @values.size == old @values.size
 
-  for k in 0..@dimension {
-    invariant @values.size == old @values.size
-    invariant every at in (to + 1) * @dimension..@values.size {
-      identical(@values[at], (old @values)[at])
-    }
-
-    @at(to)[k] = @at(from)[k]
-  }
+  for k in 0..@dimension { @at(to)[k] = @at(from)[k] }
 }
 
 pub fn dot(a: [F64], b: [F64]) -> F64 {

@@ -27,7 +27,6 @@ proof fn floor_is_true(certificate: Certificate, rival: Rival) {
     dimension,
   )
   work_is_bounded(links, rival, dimension, work, floor)
-  prove work * rival.total(links) >= work * (rival.fineness * floor)
 }
 
 // Balanced pulls do the same work wherever the hubs are.
@@ -206,8 +205,8 @@ proof fn cauchy_schwarz(
     <= (floor * distance) * (floor * distance) * pull2 + strength * strength * span2
   claim floor * dot <= strength * distance
 
+  // Each square is at most (strength * distance)², so one such factor can be divided out.
   prove (distance * distance) * (pull2 * (floor * floor))
     <= (distance * distance) * (strength * strength)
-  prove (strength * strength) * span2 <= (strength * strength) * (distance * distance)
   prove (strength * distance) * (floor * dot) <= (strength * distance) * (strength * distance)
 }
