@@ -85,3 +85,13 @@ test "a leftover pull is passed on with all of its digits" {
 
   expect floor_of_gathered(pulls) == 0.0
 }
+
+test "the audit confirms a floor just under the least total, and none above it" {
+  unit = (1.0).ldexp(each(-1000, 0, 1000))
+  network = chain([4.0 * unit, 2.0 * unit, 8.0 * unit])
+  layout = Vectors.of([[0.3], [-7.0], [0.0], [10.0]], 1)
+  strains = Strains.capped(Vectors { count: 3, dimension: 1, values: [-0.5, 1.0, 0.25] })
+  tree = Tree.new(network)
+  expect tree.certify(network, layout, strains, (20.0).nextafter(0.0) * unit).holds()
+  expect not tree.certify(network, layout, strains, (20.0).nextafter(21.0) * unit).holds()
+}
