@@ -130,7 +130,9 @@ pub fn Averaging.round(edit self, network: Network) {
     @weighting = cheaper_weighting(network, @plan, @layout.dimension, step.passes)
   }
 
-  @advance(step.moves, share)
+  // Rounding among taut links can leave moves that aren't finite, and even 0 times those would
+  // spoil the layout for good. Their strains are dropped, so the next round is a plain average.
+  if share > 0.0 { @advance(step.moves, share) }
   @strains = Strains.capped(take step.strains)
   @last_softness = @softness
   @rounds_at_softness += 1

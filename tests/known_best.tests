@@ -72,7 +72,16 @@ fn Known.add_link(edit self, hub: Int, to: End, idle_pull: [F64], spare: F64) {
 }
 
 test "the least total is reached" (seed: u32, hub_count: HubCount, dimension: Dimension) {
-  built = known(seed, hub_count, dimension, each(1.0, 1.0001, 2.0))
+  expect_least(known(seed, hub_count, dimension, each(1.0, 1.0001, 2.0)))
+}
+
+test "it's reached even if a step on the way isn't finite" {
+  expect_least(
+    each(known(3592591165, 8, 2, 1.0), known(336871, 5, 2, 1.0), known(239937, 10, 3, 1.0))
+  )
+}
+
+fn expect_least(built: Known) {
   found = place(built.problem)
   expect_honest(built.problem, found)
   expect_balanced(built.problem, found)
