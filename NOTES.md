@@ -3,11 +3,12 @@
 ## Open questions
 - SPEC.md doesn't say what happens when the search ends with a wide gap. Here `place` fails, so that nobody takes a rough answer for the best one, and `place_best_effort` returns what it has.
 - SPEC.md doesn't say where a hub goes when several places tie, as between two points of equal weight. Here it gets one of them, and isn't called undetermined.
+- SPEC.md doesn't say what happens when a total is too small for an F64. Here it isn't refused, and has the limits in the last two lines below. Refusing it would be safer, but would also refuse answers that are right.
 
 ## Rules that always hold
 1. No accepted step raises the total, so the answer is never worse than the layout that I started with.
 2. The total that I'm given is the total of the positions that I'm given.
-3. Nobody can save more than the gap, wherever they put the hubs.
+3. Nobody can save more than the gap, wherever they put the hubs: no layout's exact total is under `total - gap`.
 4. A lone hub is exactly on a fixed point when that point's weight outweighs the combined pull of the rest.
 5. A hub is reported as undetermined exactly when no chain of links joins it to a fixed point.
 6. No link pulls harder than its weight, and the pulls on each hub cancel once it has settled.
@@ -25,3 +26,5 @@
 - Without a `start`, each group of linked hubs starts on the point that has its heaviest link. `:too_large` is judged on the starting layout.
 - `max_rounds` counts for each group of linked hubs. In `totals`, the groups take their steps side by side.
 - `place` fails with `:gap_too_wide` if an F64 can't hold a good enough position, as for points that differ only in their last few digits. It can also do so, and be slow about it, if the weights among linked hubs differ by a factor of more than about 1e30.
+- A total under about 1e-313 has too few digits for the default tolerance, so `place` fails with `:gap_too_wide`. If that's only one group's total beside a much larger one, `place` can succeed, and a lone hub whose own total is under about 1e-320 may then miss its point.
+- A total under 5e-324 is given as 0, and so is its gap. The search still goes on to the best layout, but `place` can't tell if `max_rounds` stopped it short.

@@ -52,16 +52,26 @@ Each round moves all the hubs to the averages of their neighbors, weighted by we
 As a guide, one core places a lone hub among a million points in 4 s, a tree or chain of 10,000 hubs in under 1 s, and a 100 by 100 grid of hubs in 6 s, all in the plane. If every hub is linked to most others, the time grows with the cube of their number, and 300 take 2 s.
 
 ## What's proved
-- `place` and `place_best_effort` fail with `Invalid` exactly when the input is bad: a number that isn't finite, a negative weight, a missing hub or point, sizes that don't match, or a tolerance outside 0 to 1.
+These are about the calls that return. It isn't proved that a call ends, or that it never panics.
+- `place` and `place_best_effort` fail with `Invalid` exactly when the input is bad: a number that isn't finite, a negative weight, a missing hub or point, sizes that don't match, or a tolerance outside 0 to 1. The reason names a fault that's really there. When they fail with `:too_large` is only tested.
 - In any placement that they return, a hub has no position exactly when no chain of links with a weight joins it to a fixed point, and `undetermined()` lists just those hubs.
+- `total` is the total of the positions that you get, and if you gave a `start`, the first of `totals` is the total of that. Each link counts once, with your weight and your points, however the hubs fall into groups. The claim shares the code's arithmetic for one distance and for a sum, whose accuracy is only tested.
+- Each group's search is given your `max_rounds`, and takes no more rounds than that. That it doesn't give up sooner is only tested.
+- `place` returns the placement that `place_best_effort` does. `median` returns the hub that `place` finds for `lone_hub`, which links it to each of your points by that point's weight.
 
 ## What's checked on every call
 It's proved that these checks can't be skipped.
-- Within each group of linked hubs, no accepted step raises the total, and the last total is that of the accepted layout. Working out a total, adding up the groups and copying out the positions are only tested.
+- `totals` never rises and ends with `total`, so the answer is never worse than your `start`. A step that would raise its group's total is refused. The sum of the groups' totals is checked again at the end, and a rise there would be a panic.
 - `place` returns only if `gap` is within the tolerance.
 
+## How the gap is checked
+That no layout has a total under `total - gap` is **not proved**, since it rests on rounding that the prover can't follow. It's tested in two ways, with no tolerance in either.
+- Each group's share of that bound, its floor, has a `tested claim`. When a test's search works out a floor, solver/certificate.stet checks it in big integers, and it's proved that a floor which passes holds against every layout. Turning the floats into those integers is only tested. Your own calls don't run this check.
+- The gap that you get, with the groups added up, is compared with least totals that are known exactly. Those problems have their points along a line, and totals from about 1e-321 to 1e305.
+
 ## What's only tested
-- That the gap is a true bound, and that the search reaches the tolerance. The tests use problems built around a known answer, and stop the search after any round.
+- That the search reaches the tolerance. The tests use problems built around a known answer, and stop the search after any round.
 - That a lone hub ends exactly on a point whose weight outweighs the pull of the rest by 1e-12 of their weight or more, and that linked hubs land exactly when a link has strength to spare.
 - That no pull exceeds its link's weight by more than rounding, that the pulls cancel at each hub, and that they follow their links.
+- That groups of hubs get the same answers together as they would apart.
 - That outliers up to 1e308, extreme units and arbitrary numbers give an honest answer or a refusal, and no panic.
