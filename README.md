@@ -66,7 +66,7 @@ It's proved that these checks can't be skipped.
 
 ## How the gap is checked
 That no layout has a total under `total - gap` is **not proved**, since it rests on rounding that the prover can't follow. It's tested in two ways, with no tolerance in either.
-- Each group's share of that bound, its floor, has a `tested claim`. When a test's search works out a floor, solver/certificate.stet checks it in big integers, and it's proved that a floor which passes holds against every layout. Turning the floats into those integers is only tested. Your own calls don't run this check.
+- Each group's share of that bound, its floor, has a `tested claim`. When a test's search works out a floor, solver/certificate.stet checks it in big integers, and it's proved that a floor which passes holds against every layout. Turning the floats into those integers is only tested, and the test of arbitrary numbers checks just a sample of its floors. Your own calls don't run this check.
 - The gap that you get, with the groups added up, is compared with least totals that are known exactly. Those problems have their points along a line, and totals from about 1e-321 to 1e305.
 
 ## What's only tested
