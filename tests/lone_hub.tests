@@ -116,3 +116,8 @@ test "a light point that's passed on the way doesn't keep the hub, at any tolera
   problem = Problem { ..lone_hub(points, [1.0, 1e-6, 1e-6, 1.01, 1e-3]), start: [points[1]] }
   expect place(problem, Options { tolerance: 1.0 }).positions[0] == [10.0, 0.0]
 }
+
+test "a point holds the hub though another differs from it only in the last digit" {
+  points: List<List<F64>> = [[0.0, -1.0], [1.0, 9.0], [0.3, 5.0], [0.1 + 0.2, 5.0]]
+  expect median(points, [6.0, 9.0, 9.0, 7.0]) == [0.3, 5.0]
+}
