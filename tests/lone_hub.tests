@@ -1,6 +1,6 @@
 import hubs { Invalid, Options, Problem, lone_hub, median, place }
 import random
-import ./rules { expect_balanced, norm }
+import ./rules { expect_balanced, norm, pull_on_last }
 
 test "the median of one point is that point, and of no weight is none" {
   expect median([[0.1, 0.7]]) == [0.1, 0.7]
@@ -88,19 +88,27 @@ fn contest(seed: u32, count: Count, dimension: Dimension, spread: Spread, margin
     if spread is :wide_weights { (10.0).pow(15.0 * rng.float()) } else { 0.1 + rng.float() }
   })
 
-  var pull = List.filled(dimension, 0.0)
-  for i, weight in weights {
-    span = List.filled_by(dimension, k => points[i][k] - points[count][k])
-    for k, x in span { pull[k] += weight * x / norm(span) }
-  }
-
-  lone_hub(points, weights + [norm(pull) + margin * weights.sum()])
+  lone_hub(points, weights + [pull_on_last(points, weights) + margin * weights.sum()])
 }
 
 test "a point that outweighs the rest holds the hub" (seed: u32, count: Count, d: Dimension) {
   problem = contest(seed, count, d, each(Spread.all), each(1e-12, 1e-3, 2.0))
   options = Options { tolerance: each(1e-9, 0.1) }
   expect place(problem, options).positions[0] == problem.points[count]
+}
+
+test "it does however closely other points crowd it" (seed: u32, count: Count, d: Dimension) {
+  var rng = random.new(seed)
+  (reach, margin) = (each(3e-16, 2e-15, 1e-12, 1e-6), each(1e-12, 1e-3))
+  last = List.filled_by(d, _ => rng.normal())
+  points = List.filled_by(count, _ => {
+    scale = if rng.chance(0.6) { reach } else { 1.0 }
+    last.map(x => x + scale * x * rng.normal())
+  })
+
+  weights = List.filled_by(count, _ => 0.1 + rng.float())
+  holding = pull_on_last(points + [last], weights) + margin * weights.sum()
+  expect median(points + [last], weights + [holding]) == last
 }
 
 test "a point that's outweighed doesn't" (seed: u32, count: Count, d: Dimension) {

@@ -8,6 +8,19 @@ pub fn norm(vector: [F64]) -> F64 {
   size
 }
 
+// The combined pull of the other points on a hub at the last one, which needs no weight.
+pub fn pull_on_last(points: [List<F64>], weights: [F64]) -> F64 {
+  last = points[weights.size]
+  var pull = List.filled(last.size, 0.0)
+  for i, weight in weights {
+    if points[i] == last { continue }
+    span = List.filled_by(last.size, k => points[i][k] - last[k])
+    for k, x in span { pull[k] += weight * x / norm(span) }
+  }
+
+  norm(pull)
+}
+
 pub fn position_of(problem: Problem, found: Placement, end: End) -> List<F64>? {
   match end {
     :hub(hub) => found.positions[hub]
