@@ -100,6 +100,20 @@ pub fn Averaging.closing_links(self, network: Network) -> List<Size> {
   closing
 }
 
+// Says whether each link pulls along itself with its whole weight, where the averaging has the
+// hubs.
+pub fn Averaging.is_taut(self, network: Network, tolerance: F64) -> Bool {
+  var misses = @spans(network)
+  for index in 0..misses.count {
+    edit miss = misses.at(index)
+    size = length(miss)
+    for k, x in @strains.vectors.at(index) { miss[k] = miss[k] / size - x }
+    if not length(miss) <= tolerance { return false }
+  }
+
+  true
+}
+
 pub fn Averaging.round(edit self, network: Network) {
   var directions = @spans(network), lengths = List<F64>()
   for index in 0..directions.count {

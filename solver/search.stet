@@ -57,6 +57,13 @@ fn Search.run(edit self, max_rounds: Size?) {
     landed = land(@descent.network, averaged, averaging.closing_links(@descent.network))
     if not @descent.offer(landed) { _ = @descent.offer(averaged) }
     @consider_pulls(averaging.strains)
+
+    // Points that differ in their last digits all look as near to the hub as rounding allows, so
+    // only the averaging's finer position can show that none of them holds it.
+    if is_lone {
+      @is_settled = @is_settled and averaging.is_taut(@descent.network, @tolerance)
+    }
+
     rounds += 1
   }
 }
