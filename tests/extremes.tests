@@ -129,3 +129,22 @@ test "any numbers get an honest answer or a refusal" (
     if position is some(coordinates) { expect coordinates.all(x => x.is_finite()) }
   }
 }
+
+test "a lone hub finds its point though its total is tiny beside another group's" {
+  grid: List<List<F64>> = [[9.0, 6.0], [-3.0, 7.0], [1.0, -4.0], [-1.0, 1.0]]
+  points = grid.map(point => point.map(x => x * 1e-163))
+  var problem = lone_hub(points, [2.0, 5.0, 2.0, 4.0].map(weight => weight * 1e-162))
+  problem.points.push([1.0, 1.0])
+  problem.links.push(Link { from: :point(0), to: :point(4) })
+  expect place(problem).positions[0] == points[3]
+}
+
+test "two points that are as close as F64s can be don't spoil the median" {
+  points: List<List<F64>> = [[0.0, 0.0], [5e-324, 5e-324], [7.0, 4.0]]
+  expect median(points, [5.0, 6.0, 5.0]) == points[1]
+}
+
+test "a tiny length counts in full when its link is heavy" {
+  found = place_best_effort(lone_hub([[0.0, 0.0], [5e-324, 5e-324]], [2e300, 1e300]))
+  expect found.total.is_near((2.0).sqrt() * (1e300 * 5e-324), 1e-38)
+}
