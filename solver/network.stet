@@ -3,8 +3,8 @@
 // Hubs and points are both nodes, and the hubs are numbered first. A layout is a Vectors with a
 // position for every node.
 
-import ./precise { Wide }
-import ./vectors { Vectors, length, set_difference }
+import ./precise { Cost, Wide }
+import ./vectors { Vectors, largest, length, normalize, set_difference }
 
 // Since hubs come first, `to` is a hub only if `from` is one too.
 pub data Link { from: Size, to: Size, weight: F64 } where from < to and weight > 0.0
@@ -35,11 +35,11 @@ pub fn Link.length(self, layout: Vectors) -> Wide {
 pub fn Network.total(self, layout: Vectors) -> F64 {
   claim identical(result, @spec_total(layout))
 
-  var total = Wide {}
+  var total = Cost.new()
   for done, link in @links {
     invariant identical(total, sum_of(@terms(layout)[..done]))
 
-    total.add_product(link.weight, link.length(layout))
+    total = total.plus_link(link.weight, layout.at(link.from), layout.at(link.to))
   }
 
   total.value()
@@ -58,16 +58,16 @@ pub spec fn Network.terms(self, layout: Vectors) -> [Term] {
   })
 }
 
-pub spec fn sum_of(terms: [Term]) -> Wide {
-  last = terms.last() else return Wide {}
-  if not last.from.size == last.to.size <= Size.max_items() { return Wide {} }
-  sum_of(terms[..terms.size - 1]).plus_product(last.weight, precise.distance(last.from, last.to))
+pub spec fn sum_of(terms: [Term]) -> Cost {
+  last = terms.last() else return Cost.new()
+  if not last.from.size == last.to.size <= Size.max_items() { return Cost.new() }
+  sum_of(terms[..terms.size - 1]).plus_link(last.weight, last.from, last.to)
 }
 
 // Returns how much the total rises from one layout to another. It's worked out from how far the
 // hubs move, so it sees a small move even when a distant outlier makes the two totals look equal.
 pub fn Network.rise(self, before: Vectors, after: Vectors) -> F64 {
-  var rise = Wide {}
+  var rise = Cost.new()
   var span = List.filled(before.dimension, 0.0), stretch = List.filled(before.dimension, 0.0)
   var new_span = List.filled(before.dimension, 0.0)
   for link in @links {
@@ -78,11 +78,14 @@ pub fn Network.rise(self, before: Vectors, after: Vectors) -> F64 {
       stretch[k] -= after.at(link.from)[k] - before.at(link.from)[k]
     }
 
-    // For lengths a and b, b - a is (b² - a²) / (b + a). The halves keep the sums from overflowing.
-    mean_length = length(span) / 2.0 + length(new_span) / 2.0
-    if mean_length == 0.0 { continue }
+    // For lengths a and b, b - a is (b² - a²) / (b + a).
+    scale = precise.scale_for_squaring(max(largest(span), largest(new_span)))
+    for edit x in span { x *= scale }
+    for edit x in new_span { x *= scale }
+    lengths = length(span) + length(new_span)
+    if lengths == 0.0 { continue }
     for k, change in stretch {
-      rise.add(link.weight * (change * ((span[k] / 2.0 + new_span[k] / 2.0) / mean_length)))
+      rise.add_change(link.weight, change, (span[k] + new_span[k]) / lengths)
     }
   }
 
@@ -118,10 +121,7 @@ pub fn Network.directions(self, layout: Vectors) -> Vectors {
   for index, link in @links {
     edit direction = directions.at(index)
     set_difference(edit direction, layout.at(link.from), layout.at(link.to))
-    size = length(direction)
-    if size > 0.0 {
-      for edit x in direction { x /= size }
-    }
+    normalize(edit direction)
   }
 
   directions

@@ -28,16 +28,53 @@ pub fn Wide.add_product(edit self, a: F64, b: Wide) {
   @low += a.mul_add(b.high, -product) + a * b.low
 }
 
-// The same as a value, which a proof can use.
-pub fn Wide.plus_product(take self, a: F64, b: Wide) -> Wide {
-  @add_product(a, b)
+pub fn Wide.value(self) -> F64 { @high + @low }
+
+// A sum of weights times lengths. A tiny length or product would lose digits to underflow, so such
+// terms are kept apart, times `magnifier`, and only their sum is rounded.
+pub type Cost { plain: Wide, magnified: Wide }
+
+const magnifier = (1.0).ldexp(600)
+const tiny = (1.0).ldexp(-800)
+
+fn is_tiny(weight: F64, length: F64) -> Bool { length < tiny or weight * length < tiny }
+
+pub fn Cost.new() -> Cost { Cost { plain: Wide {}, magnified: Wide {} } }
+
+// Returns the sum with one more link in it.
+pub fn Cost.plus_link(take self, weight: F64, from: [F64], to: [F64]) -> Cost {
+  require from.size == to.size
+  claim never panics
+
+  length = distance(from, to)
+  if is_tiny(weight, length.high) {
+    @magnified.add_product(weight, distance(from, to, magnifier))
+  } else {
+    @plain.add_product(weight, length)
+  }
+
   self
 }
 
-pub fn Wide.value(self) -> F64 { @high + @low }
+// Adds the weight times a share, from -1 to 1, of a change in length.
+pub fn Cost.add_change(edit self, weight: F64, change: F64, share: F64) {
+  if is_tiny(weight, change.abs()) {
+    @magnified.add(weight * (change * magnifier * share))
+  } else {
+    @plain.add(weight * (change * share))
+  }
+}
 
-// Returns the straight-line distance, which isn't finite if it's too large for an F64.
-pub fn distance(from: [F64], to: [F64]) -> Wide {
+pub fn Cost.value(self) -> F64 {
+  small = sum(@magnified.high, @magnified.low)
+  var all = Wide { high: small.high / magnifier, low: small.low / magnifier }
+  all.add_wide(@plain)
+  all.value()
+}
+
+// Returns the straight-line distance times `factor`, a power of two. It isn't finite if it's too
+// large for an F64.
+pub fn distance(from: [F64], to: [F64], factor: F64 = 1.0) -> Wide {
   require from.size == to.size
   claim never panics
 
@@ -56,7 +93,7 @@ pub fn distance(from: [F64], to: [F64]) -> Wide {
   // One step of Newton's method finds the digits that sqrt rounded away.
   root = squares.high.sqrt()
   rest = ((-root).mul_add(root, squares.high) + squares.low) / (2.0 * root)
-  Wide { high: root / scale, low: rest / scale }
+  Wide { high: root * (factor / scale), low: rest * (factor / scale) }
 }
 
 const large = (1.0).ldexp(300)

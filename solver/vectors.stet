@@ -94,11 +94,28 @@ pub fn length(vector: [F64]) -> F64 {
   squares = dot(vector, vector)
   if 1e-280 < squares < 1e280 { return squares.sqrt() }
 
-  var largest = 0.0, scaled_squares = 0.0
-  for x in vector { largest = max(largest, x.abs()) }
-  scale = precise.scale_for_squaring(largest)
+  var scaled_squares = 0.0
+  scale = precise.scale_for_squaring(largest(vector))
   for x in vector { scaled_squares += (x * scale) * (x * scale) }
   scaled_squares.sqrt() / scale
+}
+
+// Returns the size of the largest coordinate.
+pub fn largest(vector: [F64]) -> F64 {
+  var size = 0.0
+  for x in vector { size = max(size, x.abs()) }
+  size
+}
+
+// Gives the vector a length of 1, unless it has none. It's rescaled first, since an F64 has too few
+// digits for a tiny length.
+pub fn normalize(edit vector: [F64]) {
+  scale = precise.scale_for_squaring(largest(vector))
+  for edit x in vector { x *= scale }
+  size = length(vector)
+  if size > 0.0 {
+    for edit x in vector { x /= size }
+  }
 }
 
 // Sets `out` to the vector that leads from `from` to `to`.
