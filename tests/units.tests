@@ -1,10 +1,10 @@
 // Changes of unit that take lengths, weights or their products below the range where an F64 has all
-// its digits. Each problem has small whole numbers and each unit is a power of two, so the change
-// is exact, and the answer should be the same one.
+// its digits. Each unit is a power of two, and the smallest are only used on whole numbers, so the
+// change is exact and the answer should be the same one.
 
 import hubs { Link, Options, Problem, lone_hub, place_best_effort }
 import random
-import ./rules { expect_balanced, pull_on_last }
+import ./rules { expect_balanced, expect_taut, pull_on_last }
 
 // The powers of two that lengths and weights are multiplied by.
 table Unit    | length: Int | weight: Int {
@@ -56,4 +56,16 @@ test "a total in another unit is rounded only once" (seed: u32) {
   options = Options { max_rounds: 0 }
   expected = place_best_effort(problem, options).totals[0].ldexp(unit.length + unit.weight)
   expect place_best_effort(in_unit(problem, unit), options).totals[0] == expected
+}
+
+test "linked hubs end with their true pulls when their total is tiny" (seed: u32) {
+  var rng = random.new(seed)
+  points = List.filled_by(6, _ => List.filled_by(2, _ => rng.normal()))
+  var links =
+    List.filled_by(6, i => Link { from: :hub(i % 2), to: :point(i), weight: 1.0 + rng.float() })
+  links.push(Link { from: :hub(0), to: :hub(1), weight: 0.5 })
+  problem = in_unit(Problem { points, hub_count: 2, links }, each(Unit.tiny_total, :last_digits))
+  found = place_best_effort(problem)
+  expect_balanced(problem, found)
+  expect_taut(problem, found)
 }
