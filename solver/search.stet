@@ -84,8 +84,10 @@ fn Search.consider_pulls(edit self, take strains: Strains) {
   total = @descent.total()
   floor = @tree.floor(@descent.network, @descent.layout, total, strains)
 
-  // Of pulls that are about as good as each other, the newest fit the layout best.
-  if floor < @floor - max(@tolerance, finest_tolerance) * total { return }
+  // Of pulls that are about as good as each other, the newest fit the layout best. Floors that
+  // are too small to have all their digits can't be told apart.
+  margin = max(@tolerance, finest_tolerance) * total + F64.smallest_normal()
+  if floor < @floor - margin { return }
   @strains = strains
   @floor = max(@floor, floor)
   @is_settled =
