@@ -25,6 +25,34 @@ test "an outlier doesn't blur linked hubs either" {
   expect position[0].is_near(1.0 / (3.0).sqrt(), 1e-8) and found.positions[1] == position
 }
 
+test "a hub that's far away doesn't keep a near one from its point" {
+  links: List<Link> = [
+    Link { from: :hub(0), to: :point(0), weight: 8.0 },
+    Link { from: :hub(0), to: :point(1), weight: 4.0 },
+    Link { from: :hub(0), to: :hub(1) },
+    Link { from: :hub(1), to: :point(2) },
+  ]
+
+  problem = Problem { points: [[4.0, 3.0], [8.0, 9.0], [1e20, 2e20]], hub_count: 2, links }
+  expect place(problem).positions[0] == [4.0, 3.0]
+}
+
+test "two hubs that meet far away don't spoil the pulls on a near one" {
+  links: List<Link> = [
+    Link { from: :hub(0), to: :point(0), weight: 4.0 },
+    Link { from: :hub(0), to: :point(1), weight: 5.0 },
+    Link { from: :hub(0), to: :point(2), weight: 5.0 },
+    Link { from: :hub(0), to: :hub(1), weight: 9.0 },
+    Link { from: :hub(1), to: :point(3), weight: 6.0 },
+    Link { from: :hub(2), to: :point(4), weight: 7.0 },
+    Link { from: :hub(1), to: :hub(2), weight: 20.0 },
+  ]
+
+  points: List<List<F64>> = [[7.0, 7.0], [0.0, -7.0], [0.0, -5.0], [4e40, 0.0], [0.0, -3e40]]
+  problem = Problem { points, hub_count: 3, links }
+  expect_taut(problem, place(problem))
+}
+
 test "a far point of little weight doesn't widen the gap" {
   found = place(lone_hub(diamond_and([1e15, 3e14]), [1.0, 1.1, 1.2, 1.3, 1e-15]))
   expect found.gap <= 1e-13 * found.total
