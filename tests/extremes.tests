@@ -53,6 +53,29 @@ test "two hubs that meet far away don't spoil the pulls on a near one" {
   expect_taut(problem, place(problem))
 }
 
+// Balanced and taut pulls show that every hub is in its best place, whatever the scale of each.
+test "near and far hubs all end in their best places" (seed: u32) {
+  var rng = random.new(seed)
+  distance = each(1e10, 1e25, 1e40)
+  points = List.filled_by(8, i => {
+    List.filled_by(2, _ => rng.normal() * if i < 4 { 1.0 } else { distance })
+  })
+
+  // Hubs 0 and 1 have the near points, and hubs 2 and 3 have the far ones.
+  var links =
+    List.filled_by(8, i => Link { from: :hub(i / 2), to: :point(i), weight: 1.0 + rng.float() })
+  for hub in 0..3 {
+    weight = [3.0, 1.5, 3.0][hub] * (0.1 + rng.float())
+    links.push(Link { from: :hub(hub), to: :hub(hub + 1), weight })
+  }
+
+  problem = Problem { points, hub_count: 4, links }
+  found = place(problem)
+  expect_honest(problem, found)
+  expect_balanced(problem, found)
+  expect_taut(problem, found)
+}
+
 test "a far point of little weight doesn't widen the gap" {
   found = place(lone_hub(diamond_and([1e15, 3e14]), [1.0, 1.1, 1.2, 1.3, 1e-15]))
   expect found.gap <= 1e-13 * found.total
