@@ -5,6 +5,7 @@ import ./bound { Strains, Tree }
 import ./descent { Descent }
 import ./landing { land }
 import ./lone
+import ./precise
 import ./vectors { Vectors, length, set_difference }
 
 pub type Search {
@@ -19,6 +20,9 @@ pub type Search {
 
 // About the finest tolerance that rounding lets a search meet.
 const finest_tolerance = 1e-14
+
+// A move is small beside another if it's under this share of it.
+const small_move = 1e-4
 
 pub fn search(take descent: Descent, wanted: F64, max_rounds: Size?) -> Search {
   claim if max_rounds is some(limit) { Averaging.round.calls.size <= limit }
@@ -55,7 +59,7 @@ fn Search.run(edit self, max_rounds: Size?) {
     if is_lone and @accept_hold(lone.nearest_hold(@descent.network, averaged)) { return }
 
     landed = land(@descent.network, averaged, averaging.closing_links(@descent.network))
-    if not @descent.offer(landed) { _ = @descent.offer(averaged) }
+    if not (@descent.offer(landed) or @descent.offer(averaged)) { @offer_small_moves(landed) }
     @consider_pulls(averaging.strains)
 
     // Points that differ in their last digits all look as near to the hub as rounding allows, so
@@ -65,6 +69,26 @@ fn Search.run(edit self, max_rounds: Size?) {
     }
 
     rounds += 1
+  }
+}
+
+// The rounding in a distant hub's move can seem to cost more than all the nearer hubs save. So this
+// offers a refused layout again without its longest moves, and so on down.
+fn Search.offer_small_moves(edit self, take layout: Vectors) {
+  proved require layout.agrees_from(@descent.network.hub_count, @descent.start)
+
+  moves = List.filled_by(@descent.network.hub_count, hub => {
+    precise.distance(@descent.layout.at(hub), layout.at(hub)).high
+  })
+
+  var limit = F64.infinity()
+  while moves.filter(move => 0.0 < move < limit).max() is some(longest) {
+    limit = small_move * longest
+    for hub, move in moves {
+      if not move < limit { layout.set(hub, @descent.layout.at(hub)) }
+    }
+
+    if @descent.offer(layout) { return }
   }
 }
 

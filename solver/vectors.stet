@@ -66,7 +66,7 @@ pub spec fn Vectors.has_rows(self, indexes: [Size], from: Vectors) -> Bool {
   every at, index in indexes { identical(@row(index), from.row(at)) }
 }
 
-fn Vectors.set(edit self, index: Size, vector: [F64]) {
+pub fn Vectors.set(edit self, index: Size, vector: [F64]) {
   claim identical(@row(index), vector) and @dimension == old @dimension
   claim every other: Size {
     other == index or identical(@row(other), (old self).row(other))
