@@ -27,6 +27,11 @@ const patience = 50
 // softness / sqrt(1 - s²). This many times the softness covers any s up to 1 - 1e-10.
 const closing_reach = 1e5
 
+// The span between two hubs is only known to about 1e-32 of their distance from the origin, and a
+// softness near that would leave only rounding in its pull. So it keeps this share of that
+// distance.
+const least_shared_softness = 1e-21
+
 pub type Averaging {
   plan: Plan,
   // Lengths here are the caller's times 2^exponent.
@@ -91,9 +96,10 @@ pub fn Averaging.proposal(self, take layout: Vectors) -> Vectors {
 // Returns the links that may have a length only because of the softness, the shortest first.
 pub fn Averaging.closing_links(self, network: Network) -> List<Size> {
   spans = @spans(network)
+  softnesses = @softnesses(network, @softness)
   var closing = List<Size>()
   for index in 0..spans.count {
-    if length(spans.at(index)) <= closing_reach * @softness { closing.push(index) }
+    if length(spans.at(index)) <= closing_reach * softnesses[index] { closing.push(index) }
   }
 
   closing.sort_by(index => length(spans.at(index)))
@@ -115,9 +121,10 @@ pub fn Averaging.is_taut(self, network: Network, tolerance: F64) -> Bool {
 }
 
 pub fn Averaging.round(edit self, network: Network) {
+  last_softnesses = @softnesses(network, @last_softness)
   var directions = @spans(network), lengths = List<F64>()
   for index in 0..directions.count {
-    softened = softened_length(directions.at(index), @last_softness)
+    softened = softened_length(directions.at(index), last_softnesses[index])
     for edit x in directions.at(index) { x /= softened }
     lengths.push(softened)
   }
@@ -127,8 +134,8 @@ pub fn Averaging.round(edit self, network: Network) {
     lengths,
     directions,
     tautness: @strains.vectors,
-    last_softness: @last_softness,
-    softness: @softness,
+    last_softnesses,
+    softnesses: @softnesses(network, @softness),
   }
 
   step = Step.new(network, @plan, links, @weighting)
@@ -154,6 +161,14 @@ pub fn Averaging.round(edit self, network: Network) {
     @softness /= 10.0
     @rounds_at_softness = 0
   }
+}
+
+// Returns the softness that each link gets when the group's is `softness`.
+fn Averaging.softnesses(self, network: Network, softness: F64) -> List<F64> {
+  network.links.map(link => {
+    if not network.is_hub(link.to) { return softness }
+    max(softness, least_shared_softness * length(@layout.at(link.from)))
+  })
 }
 
 // Returns the vector from each link's `from` to its `to`.

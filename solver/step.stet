@@ -23,13 +23,13 @@ const max_passes = 200
 // The links as they are at the start of a round.
 pub data Links {
   weights: [F64],
-  // The lengths, softened by `last_softness`, and the spans divided by them.
+  // The lengths, softened by `last_softnesses`, and the spans divided by them.
   lengths: List<F64>,
   directions: Vectors,
   // Last round's strains, none longer than 1.
   tautness: read Vectors,
-  last_softness: F64,
-  softness: F64,
+  last_softnesses: List<F64>,
+  softnesses: List<F64>,
 }
 
 // How far each hub moves, and the strains that the links then have.
@@ -97,7 +97,8 @@ pub fn Step.new(network: Network, plan: Plan, links: Links, weighting: Weighting
 fn Links.strains_before_moving(self) -> Vectors {
   var strains = copy @directions
   for index, softened in @lengths {
-    tightening = (@last_softness / softened) * ((@last_softness - @softness) / softened)
+    last = @last_softnesses[index]
+    tightening = (last / softened) * ((last - @softnesses[index]) / softened)
     add_scaled(edit strains.at(index), tightening, @tautness.at(index))
   }
 
@@ -171,7 +172,8 @@ pub fn Step.safe_share(self, network: Network, links: Links) -> F64 {
       }
 
       // As in Network.rise, this keeps the digits that a difference of the lengths would lose.
-      both = softened_length(span, links.softness) + softened_length(new_span, links.softness)
+      softness = links.softnesses[index]
+      both = softened_length(span, softness) + softened_length(new_span, softness)
       for k, x in new_span { span[k] = (span[k] + x) / both }
       rise += links.weights[index] * dot(stretch, span)
       activity += links.weights[index] * length(stretch)
