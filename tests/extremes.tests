@@ -195,6 +195,13 @@ test "two points that are as close as F64s can be don't spoil the median" {
   expect median(points, [5.0, 6.0, 5.0]) == points[1]
 }
 
+test "costs that are each under the smallest F64 are added up before they're rounded" {
+  problem = Problem { ..lone_hub([[0.0], [0.0], [0.0]], List.filled(3, 5e-324)), start: [[0.75]] }
+  found = place_best_effort(problem)
+  expect found.totals[0] == 1e-323
+  expect_honest(problem, found)
+}
+
 test "a tiny length counts in full when its link is heavy" {
   found = place_best_effort(lone_hub([[0.0, 0.0], [5e-324, 5e-324]], [2e300, 1e300]))
   expect found.total.is_near((2.0).sqrt() * (1e300 * 5e-324), 1e-38)

@@ -30,7 +30,8 @@ pub fn position_of(problem: Problem, found: Placement, end: End) -> List<F64>? {
 
 // The total with each hub that has a position in `found` put at `layout`'s.
 pub fn total_at(problem: Problem, found: Placement, layout: [List<F64>]) -> F64 {
-  var total = 0.0
+  // Each cost is kept as a number near 1 and a power of two, so that none of them underflows.
+  var costs = List<(F64, Int)>()
   for link in problem.links {
     if link.weight == 0.0 or position_of(problem, found, link.from) is none { continue }
     [from, to] = [link.from, link.to].map(end => match end {
@@ -38,10 +39,15 @@ pub fn total_at(problem: Problem, found: Placement, layout: [List<F64>]) -> F64 
       :point(point) => problem.points[point]
     }) else panic("a link has two ends")
 
-    total += link.weight * norm(List.filled_by(from.size, k => to[k] - from[k]))
+    if from == to { continue }
+    span = List.filled_by(from.size, k => to[k] - from[k])
+    span_power = norm(span).frexp().1
+    (weight, weight_power) = link.weight.frexp()
+    costs.push((weight * norm(span.map(x => x.ldexp(-span_power))), span_power + weight_power))
   }
 
-  total
+  top = costs.map(((_, power)) => power).max() else return 0.0
+  costs.sum(((cost, power)) => cost.ldexp(power - top)).ldexp(top)
 }
 
 // The rules that hold however early the search was stopped.
@@ -49,11 +55,13 @@ pub fn expect_honest(problem: Problem, found: Placement) {
   for step in 1..found.totals.size { expect found.totals[step] <= found.totals[step - 1] }
   expect found.totals.last() == found.total and 0.0 <= found.gap <= found.total
 
+  // Each group's total is an F64, so it's a multiple of the smallest one.
+  grain = 5e-324 * F64(problem.hub_count + 1)
   total = total_at(problem, found, found.positions.map(position => position else []))
-  expect found.total.is_near(total, 1e-13 * total)
+  expect found.total.is_near(total, max(1e-13 * total, grain))
   if problem.start is some(start) {
     first = total_at(problem, found, start)
-    expect found.totals[0].is_near(first, 1e-13 * first)
+    expect found.totals[0].is_near(first, max(1e-13 * first, grain))
   }
 
   expect found.pulls.size == problem.links.size
