@@ -15,6 +15,12 @@ test "an outlier moves the median no further however far away it is" {
   expect found[0].is_near(1.0 / (3.0).sqrt(), 1e-12) and found[1].is_near(0.0, 1e-12)
 }
 
+test "an outlier that comes first isn't refused" {
+  points: List<List<F64>> = [[1e308, 0.0]]
+  found = median(points + diamond) else panic("it's anchored")
+  expect found[0].is_near(1.0 / (3.0).sqrt(), 1e-12) and found[1].is_near(0.0, 1e-12)
+}
+
 // The same diamond and outlier, with a second hub that follows the first.
 test "an outlier doesn't blur linked hubs either" {
   var problem = Problem { ..lone_hub(diamond_and([each(1e15, 1e200), 0.0])), hub_count: 2 }
