@@ -21,6 +21,20 @@ test "an outlier that comes first isn't refused" {
   expect found[0].is_near(1.0 / (3.0).sqrt(), 1e-12) and found[1].is_near(0.0, 1e-12)
 }
 
+test "hubs whose total fits near most of the points are placed, in any order" (seed: u16) {
+  var rng = random.new(seed)
+  hub_count: Size = each(1, 2)
+  var points = List.filled_by(6, _ => List.filled_by(2, _ => rng.normal()))
+  points[rng.below(6)] = List.filled_by(2, _ => 1e308 * (rng.float() - 0.5))
+  var links = List.filled_by(6, point => {
+    Link { from: :hub(point % hub_count), to: :point(point), weight: 1.5 + 0.5 * rng.float() }
+  })
+
+  links.push(Link { from: :hub(0), to: :hub(hub_count - 1) })
+  problem = Problem { points, hub_count, links }
+  expect_honest(problem, place_best_effort(problem, Options { max_rounds: 2 }))
+}
+
 // The same diamond and outlier, with a second hub that follows the first.
 test "an outlier doesn't blur linked hubs either" {
   var problem = Problem { ..lone_hub(diamond_and([each(1e15, 1e200), 0.0])), hub_count: 2 }
