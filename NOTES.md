@@ -23,7 +23,7 @@
 - Rule 4 allows for rounding: a point that wins by less than 1e-12 of the other weights counts as a tie.
 - The search doesn't stop at a small gap alone. It goes on until the pulls follow their links too, or precision runs out, so a distant outlier can't blur the answer.
 - Where the total is all but level, as when a link is exactly as strong as its load, linked hubs may end a hair apart, and a pull may be slightly off its link's line. The gap still holds.
-- Without a `start`, each group of linked hubs starts on the point that has its heaviest link. `:too_large` is judged on the starting layout.
+- Without a `start`, each group of linked hubs starts on the point that has its heaviest link. If the total would overflow there, it starts at the weighted median of each coordinate of its points. `:too_large` is judged on the starting layout, so a `start` of your own may get past it.
 - `max_rounds` counts for each group of linked hubs. In `totals`, the groups take their steps side by side.
 - `place` fails with `:gap_too_wide` if an F64 can't hold a good enough position, as for points that differ only in their last few digits. It can also do so, and be slow about it, if the weights among linked hubs differ by a factor of more than about 1e30.
 - A total under about 1e-313 has too few digits for the default tolerance, so `place` fails with `:gap_too_wide`. If that's only one group's total beside a much larger one, `place` can succeed, and a lone hub whose own total is under about 1e-320 may then miss its point.

@@ -145,7 +145,7 @@ pub fn split(problem: Problem, is_anchored: [Bool]) -> List<Group> {
   }
 
   if problem.start is none {
-    for edit group in groups { group.start_on_heaviest_point() }
+    for edit group in groups { group.choose_start() }
   }
 
   groups
@@ -240,7 +240,9 @@ fn Group.node_for(edit self, problem: Problem, end: End, node_of: [Int]) -> Size
   }
 }
 
-fn Group.start_on_heaviest_point(edit self) {
+// Gathers the hubs on the point that has the heaviest link. That may be an outlier, so far from the
+// rest that the total overflows, and then they gather in the middle of the points.
+fn Group.choose_start(edit self) {
   claim identical(self, Group { ..old self, start: @start })
   claim @start.agrees_from(@network.hub_count, old @start)
     and @start.values.size == old @start.values.size
@@ -248,6 +250,26 @@ fn Group.start_on_heaviest_point(edit self) {
   anchors = @network.links.filter(link => not @network.is_hub(link.to))
   heaviest = anchors.max_by(link => link.weight) else return
   for hub in 0..@network.hub_count { @start.copy_within(heaviest.to, hub) }
+  if @network.total(@start).is_finite() { return }
+
+  middle = List.filled_by(@start.dimension, k => {
+    // These weights are at most 1, so their sum can't overflow.
+    middle_of(anchors.map(link => (@start.at(link.to)[k], link.weight / heaviest.weight)))
+  })
+
+  for hub in 0..@network.hub_count { @start.set(hub, middle) }
+}
+
+// Returns the weighted median of some pairs of a number and its weight.
+fn middle_of(take pairs: List<(F64, F64)>) -> F64 {
+  pairs.sort_by(pair => pair.0)
+  var rest = pairs.sum(pair => pair.1) / 2.0
+  for (number, weight) in pairs {
+    rest -= weight
+    if rest <= 0.0 { return number }
+  }
+
+  panic("the weights come to more than half of their sum")
 }
 
 // No link is lost or counted twice.

@@ -46,3 +46,6 @@ test "the anchored hubs are those that a plain search reaches" (pairs: List<(Spo
   links = pairs.map(((a, b, has_weight)) => link(end_at(a), end_at(b), F64(Int(has_weight))))
   expect anchored_hubs(Problem { points: [[0.0]], hub_count: 5, links }) == is_reached[..5]
 }
+
+expect middle_of([(7.0, 1.0), (-2.0, 1.0), (3.0, 0.5)]) == 3.0
+expect middle_of([(7.0, 1.0), (-2.0, 0.25), (3.0, 0.5)]) == 7.0
