@@ -172,6 +172,19 @@ test "linked hubs settle with weights that differ by up to 1e30" (seed: u32) {
   expect_balanced(problem, found)
 }
 
+test "hubs that are tied by a huge weight are placed as one" {
+  points: List<List<F64>> = [[-4.0, -5.0], [3.0, 2.0], [2.0, 7.0]]
+  weights: List<F64> = [5.0, 3.0, 7.0]
+  var links = List.filled_by(3, i => Link { from: :hub(i), to: :point(i), weight: weights[i] })
+  for hub in 0..2 {
+    links.push(Link { from: :hub(hub), to: :hub(hub + 1), weight: 1e29 })
+  }
+
+  found =
+    place(Problem { points, hub_count: 3, links, start: [[0.0, 4.0], [9.0, 4.0], [1.0, -4.0]] })
+  expect found.total.is_near(place(lone_hub(points, weights)).total, 1e-9)
+}
+
 type Spot = Int where 0 <= it < 6
 
 fn end_at(spot: Spot) -> End {
