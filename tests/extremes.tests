@@ -185,6 +185,24 @@ test "hubs that are tied by a huge weight are placed as one" {
   expect found.total.is_near(place(lone_hub(points, weights)).total, 1e-9)
 }
 
+test "links between hubs can be far heavier than those to points" (seed: u32) {
+  var rng = random.new(seed)
+  huge = each(1e15, 1e29, 1e200)
+  spots = List.filled_by(12, _ => List.filled_by(2, _ => rng.normal()))
+  var links =
+    List.filled_by(8, i => Link { from: :hub(i / 2), to: :point(i), weight: 0.1 + rng.float() })
+  for hub in 1..4 {
+    weight = (0.1 + rng.float()) * if rng.chance(0.7) { huge } else { 1.0 }
+    links.push(Link { from: :hub(hub), to: :hub(rng.below(hub)), weight })
+  }
+
+  problem = Problem { points: spots[..8], hub_count: 4, links, start: copy spots[8..] }
+  found = place(problem)
+  expect_honest(problem, found)
+  expect_balanced(problem, found)
+  expect_taut(problem, found)
+}
+
 type Spot = Int where 0 <= it < 6
 
 fn end_at(spot: Spot) -> End {
