@@ -36,7 +36,10 @@ pub type Averaging {
   plan: Plan,
   // Lengths here are the caller's times 2^exponent.
   exponent: Int,
+  // The weights of `Network.eased`, since the rounding in a far heavier link's pull would swamp the
+  // other pulls. Each is the given share of its link's own weight.
   weights: List<F64>,
+  shares: List<F64>,
   // A hub's position is its entry in `layout` plus that in `remainders`. The second part tells a
   // hub from a point that it's nearer to than one F64 is to the next.
   layout: Vectors,
@@ -47,7 +50,8 @@ pub type Averaging {
   least_softness: F64,
   rounds_at_softness: Size = 0,
   weighting: Weighting = :plain,
-  pub readonly strains: Strains,
+  // Each link's latest pull, divided by its entry in `weights`.
+  tautness: Strains,
 }
 
 // Some link has to have a length in `start`.
@@ -62,17 +66,19 @@ pub fn Averaging.new(network: Network, start: Vectors) -> Averaging {
   layout = Vectors { ..start, values: start.values.map(x => x.ldexp(exponent)) }
   for link in network.links { longest = max(longest, link.length(layout).high) }
 
+  eased = network.eased()
   Averaging {
     plan: Plan.new(network),
     exponent,
-    weights: network.scaled_weights(),
+    weights: eased.scaled_weights(),
+    shares: List.filled_by(eased.links.size, i => eased.links[i].weight / network.links[i].weight),
     layout,
     remainders: Vectors.zeros(network.hub_count, start.dimension),
     softness: longest,
     last_softness: longest,
     // Two different points are at least 1e-16 of the smallest coordinate apart.
     least_softness: max(1e-22 * smallest.ldexp(exponent), 1e-280),
-    strains: Strains.capped(Vectors.zeros(network.links.size, start.dimension)),
+    tautness: Strains.capped(Vectors.zeros(network.links.size, start.dimension)),
   }
 }
 
@@ -91,6 +97,16 @@ pub fn Averaging.proposal(self, take layout: Vectors) -> Vectors {
 
   for at in 0..@remainders.values.size { layout.values[at] = @layout.values[at].ldexp(-@exponent) }
   layout
+}
+
+// Returns each link's latest pull, divided by its own weight.
+pub fn Averaging.strains(self) -> Strains {
+  var strains = copy @tautness.vectors
+  for index, share in @shares {
+    for edit x in strains.at(index) { x *= share }
+  }
+
+  Strains.capped(strains)
 }
 
 // Returns the links that may have a length only because of the softness, the shortest first.
@@ -113,7 +129,7 @@ pub fn Averaging.is_taut(self, network: Network, tolerance: F64) -> Bool {
   for index in 0..misses.count {
     edit miss = misses.at(index)
     size = length(miss)
-    for k, x in @strains.vectors.at(index) { miss[k] = miss[k] / size - x }
+    for k, x in @tautness.vectors.at(index) { miss[k] = miss[k] / size - x }
     if not length(miss) <= tolerance { return false }
   }
 
@@ -133,7 +149,7 @@ pub fn Averaging.round(edit self, network: Network) {
     weights: @weights,
     lengths,
     directions,
-    tautness: @strains.vectors,
+    tautness: @tautness.vectors,
     last_softnesses,
     softnesses: @softnesses(network, @softness),
   }
@@ -154,7 +170,7 @@ pub fn Averaging.round(edit self, network: Network) {
   // Rounding among taut links can leave moves that aren't finite, and even 0 times those would
   // spoil the layout for good. Their strains are dropped, so the next round is a plain average.
   if share > 0.0 { @advance(step.moves, share) }
-  @strains = Strains.capped(take step.strains)
+  @tautness = Strains.capped(take step.strains)
   @last_softness = @softness
   @rounds_at_softness += 1
   if unrest <= calm or @rounds_at_softness == patience {

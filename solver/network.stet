@@ -27,6 +27,19 @@ pub fn Network.scaled_weights(self) -> List<F64> {
   @links.map(link => link.weight.ldexp(-exponent))
 }
 
+// Returns a network with the same best layouts, in which no link between hubs has more than twice
+// the weight of all the links to points. One that outweighs those has no length in a best layout:
+// squeezing out the slab between its ends moves no hub by more than its length, and stretches no
+// other link between hubs.
+pub fn Network.eased(self) -> Network {
+  limit = 2.0 * @links.sum(link => if @is_hub(link.to) { 0.0 } else { link.weight })
+  links = @links.map(link => {
+    if @is_hub(link.to) { Link { ..link, weight: min(link.weight, limit) } } else { link }
+  })
+
+  Network { hub_count: @hub_count, links }
+}
+
 pub fn Link.length(self, layout: Vectors) -> Wide {
   precise.distance(layout.at(@from), layout.at(@to))
 }

@@ -60,7 +60,7 @@ fn Search.run(edit self, max_rounds: Size?) {
 
     landed = land(@descent.network, averaged, averaging.closing_links(@descent.network))
     if not (@descent.offer(landed) or @descent.offer(averaged)) { @offer_small_moves(landed) }
-    @consider_pulls(averaging.strains)
+    @consider_pulls(averaging.strains())
 
     // Points that differ in their last digits all look as near to the hub as rounding allows, so
     // only the averaging's finer position can show that none of them holds it.

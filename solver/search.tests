@@ -10,10 +10,10 @@ test "the search takes all the rounds that it's allowed, and no more" {
 
   var averaging = Averaging.new(network, start)
   for rounds in 1..=4 {
-    before = averaging.strains.vectors
+    before = averaging.strains().vectors
     averaging.round(network)
-    expect averaging.strains.vectors != before
+    expect averaging.strains().vectors != before
     found = search(Descent.new(network, start), 0.0, rounds)
-    expect found.strains.vectors == averaging.strains.vectors
+    expect found.strains.vectors == averaging.strains().vectors
   }
 }
