@@ -203,6 +203,21 @@ test "links between hubs can be far heavier than those to points" (seed: u32) {
   expect_taut(problem, found)
 }
 
+// Hub 0 is linked to the only point, and each other hub to the one before.
+fn tether(weights: [F64], start: [List<F64>]) -> Problem {
+  links = List.filled_by(weights.size, hub => {
+    to: End = if hub == 0 { :point(0) } else { :hub(hub - 1) }
+    Link { from: :hub(hub), to, weight: weights[hub] }
+  })
+
+  Problem { points: [[-5.0, -3.0]], hub_count: weights.size, links, start: copy start }
+}
+
+test "the pulls cancel when the total comes to 0" {
+  problem = tether([1e29, 1.0, 1e28, 1e28], [[8.0, -6.0], [-1.0, 1.0], [8.0, 1.0], [-6.0, 2.0]])
+  expect_balanced(problem, place(problem))
+}
+
 type Spot = Int where 0 <= it < 6
 
 fn end_at(spot: Spot) -> End {
