@@ -218,6 +218,14 @@ test "the pulls cancel when the total comes to 0" {
   expect_balanced(problem, place(problem))
 }
 
+test "they do whatever the weights, and however soon it gets there" (seed: u32) {
+  var rng = random.new(seed)
+  weights = List.filled_by(8, _ => (0.1 + rng.float()) * if rng.chance(0.6) { 1e29 } else { 1.0 })
+  problem = tether(weights, List.filled_by(8, _ => List.filled_by(2, _ => rng.normal())))
+  found = place_best_effort(problem, Options { max_rounds: each(1, 30) })
+  if found.total == 0.0 { expect_balanced(problem, found) }
+}
+
 type Spot = Int where 0 <= it < 6
 
 fn end_at(spot: Spot) -> End {
