@@ -105,6 +105,13 @@ fn Search.accept_hold(edit self, take found: lone.Hold?) -> Bool {
 }
 
 fn Search.consider_pulls(edit self, take strains: Strains) {
+  // Nothing can be saved then, and no link needs to pull.
+  if @has_no_lengths() {
+    @strains = Strains.capped(@descent.network.directions(@descent.layout))
+    @is_settled = true
+    return
+  }
+
   total = @descent.total()
   floor = @tree.floor(@descent.network, @descent.layout, total, strains)
 
@@ -114,15 +121,14 @@ fn Search.consider_pulls(edit self, take strains: Strains) {
   if floor < @floor - margin { return }
   @strains = strains
   @floor = max(@floor, floor)
-  @is_settled =
-    total - floor <= @tolerance * total and @pulls_follow_links() and not @has_underflowed()
+
+  // Any pulls would seem to close the gap of a total that has rounded to 0.
+  @is_settled = total > 0.0 and total - floor <= @tolerance * total and @pulls_follow_links()
 }
 
-// Says whether the total is 0 only by rounding. Any pulls would then seem to close the gap.
-fn Search.has_underflowed(self) -> Bool {
+fn Search.has_no_lengths(self) -> Bool {
   layout = @descent.layout
-  @descent.total() == 0.0
-    and @descent.network.links.any(link => layout.at(link.from) != layout.at(link.to))
+  @descent.network.links.all(link => layout.at(link.from) == layout.at(link.to))
 }
 
 // Says whether each link that has a length pulls along itself with its whole weight.
