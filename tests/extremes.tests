@@ -101,6 +101,10 @@ test "a far point of little weight doesn't widen the gap" {
   expect found.gap <= 1e-13 * found.total
 }
 
+test "the largest weight pins a hub, though the other points are close" {
+  expect median([[0.0], [1e-6]], [F64.max_value(), 1.0]) == [0.0]
+}
+
 test "the units of length and weight don't matter" {
   (length, weight) = each((1e-300, 1e100), (1e300, 1e-300), (1e-100, 1e308), (1e100, 1e-310))
   points = diamond_and([9.0, 0.0]).map(point => point.map(x => x * length))
