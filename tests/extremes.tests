@@ -105,6 +105,14 @@ test "the largest weight pins a hub, though the other points are close" {
   expect median([[0.0], [1e-6]], [F64.max_value(), 1.0]) == [0.0]
 }
 
+test "weight that a point has to spare doesn't widen the gap" (seed: u32) {
+  var rng = random.new(seed)
+  size = (10.0).pow(-200.0 * rng.float())
+  points = List.filled_by(4, _ => List.filled_by(2, _ => size * rng.normal()))
+  found = place(lone_hub(points, [1.0, 1.0, 1.0, (10.0).pow(1.0 + 307.0 * rng.float())]))
+  expect found.positions[0] == points[3] and found.gap <= 1e-14 * found.total
+}
+
 test "the units of length and weight don't matter" {
   (length, weight) = each((1e-300, 1e100), (1e300, 1e-300), (1e-100, 1e308), (1e100, 1e-310))
   points = diamond_and([9.0, 0.0]).map(point => point.map(x => x * length))
