@@ -100,8 +100,13 @@ pub fn Tree.floor(self, network: Network, layout: Vectors, total: F64, strains: 
   }
 
   var products = Wide {}, span = List.filled(layout.dimension, 0.0)
+
+  // A link of no length adds exactly nothing, so however heavy it is, it loses nothing to
+  // underflow.
+  var heaviest_open = 0.0
   for index, link in network.links {
     set_difference(edit span, layout.at(link.from), layout.at(link.to))
+    if span.any(x => x != 0.0) { heaviest_open = max(heaviest_open, link.weight) }
     var along = Wide {}
     for k, x in strains.vectors.at(index) { along.add_product(x, Wide { high: span[k] }) }
     products.add_product(link.weight, along)
@@ -109,7 +114,7 @@ pub fn Tree.floor(self, network: Network, layout: Vectors, total: F64, strains: 
 
   // The 2 is for the two totals, and the 0.01 covers the rounding of the overload itself.
   doubt = (2.01 * @overload(network, strains.vectors) + rounding) * total
-  underflow = smallest_float * (@heaviest + 1.0) * F64(4 * (strains.vectors.values.size + 1))
+  underflow = smallest_float * (heaviest_open + 1.0) * F64(4 * (strains.vectors.values.size + 1))
   floor = products.value() - doubt - underflow
   if floor.is_finite() and floor > 0.0 { floor } else { 0.0 }
 }
