@@ -69,6 +69,10 @@ pub fn place(problem: Problem, options: Options = Options {}) -> Placement
   claim if succeeds { has_anchored_positions(problem, result) }
   claim if succeeds { has_true_totals(problem, result) and never_rises(result) }
   claim if succeeds { identical(result, place_best_effort(problem, options)) }
+  claim if fails Unsolved.gap_too_wide {
+    found = place_best_effort(problem, options)
+    not found.gap <= options.tolerance * found.total
+  }
 
   placement = place_best_effort(problem, options)
   if not placement.gap <= options.tolerance * placement.total { fail Unsolved.gap_too_wide }

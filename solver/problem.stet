@@ -44,6 +44,10 @@ pub Invalid is Shown {
 
 // The number of coordinates in a position. It's taken from the first one that the problem has.
 pub fn Problem.dimension(self) -> Size {
+  // The claims on refusals rest on this, or a wrong size here could refuse every problem.
+  spec positions = @points + (@start else [])
+  claim positions.is_empty() or any position in positions { position.size == result }
+
   if @points.first() is some(point) { return point.size }
   if @start is some(start) and start.first() is some(position) { return position.size }
   0
