@@ -49,3 +49,14 @@ test "the anchored hubs are those that a plain search reaches" (pairs: List<(Spo
 
 expect middle_of([(7.0, 1.0), (-2.0, 1.0), (3.0, 0.5)]) == 3.0
 expect middle_of([(7.0, 1.0), (-2.0, 0.25), (3.0, 0.5)]) == 7.0
+
+test "hubs start at the weighted middle if the heaviest point is too far out" {
+  weights = [0.1, 0.1, 0.1, 1.4, 1.4, 1.5]
+  problem = Problem {
+    points: [[0.0], [1.0], [2.0], [3.0], [4.0], [1e308]],
+    hub_count: 1,
+    links: List.filled_by(6, point => link(:hub(0), :point(point), weights[point])),
+  }
+
+  expect split(problem, anchored_hubs(problem))[1].start.at(0) == [4.0]
+}

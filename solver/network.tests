@@ -49,3 +49,13 @@ test "scaling the weights keeps their ratios exact" {
   weights = seesaw().scaled_weights()
   expect 0.5 <= weights[0] < 1.0 and weights[1].frexp().0 == 0.5 and weights[0] == 1e20 * weights[1]
 }
+
+test "the rise is right for lengths that are a few of the smallest F64" (
+  before: [i8; 6],
+  after: [i8; 6],
+) {
+  first = Vectors { count: 3, dimension: 2, values: before.map(x => F64(x) * 5e-324) }
+  second = Vectors { count: 3, dimension: 2, values: after.map(x => F64(x) * 5e-324) }
+  network = Network { hub_count: 1, links: [Link { from: 0, to: 1, weight: 1e300 }] }
+  expect network.rise(first, second).is_near(network.total(second) - network.total(first), 1e-34)
+}

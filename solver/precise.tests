@@ -34,3 +34,10 @@ test "adding one wide sum to another keeps both of their low parts" {
   total.add_wide(sum(-1e20, 2.0))
   expect total.value() == 3.0
 }
+
+test "a cost's tiny terms keep all their digits when a plain one cancels them" {
+  var cost = Cost.new()
+  for power in [900, 840] { cost.add_change((1.0).ldexp(power), (1.0).ldexp(-900), 1.0) }
+  cost.add_change(1.0, 1.0, -1.0)
+  expect cost.value() == (1.0).ldexp(-60)
+}

@@ -17,3 +17,11 @@ test "the search takes all the rounds that it's allowed, and no more" {
     expect found.strains.vectors == averaging.strains().vectors
   }
 }
+
+test "a small move is taken though longer ones of two sizes are refused" {
+  links = List.filled_by(3, hub => Link { from: hub, to: 3, weight: 1.0 })
+  start = Vectors.of([[1.0], [1.0], [1.0], [0.0]], 1)
+  var found = search(Descent.new(Network { hub_count: 3, links }, start), 0.0, 0)
+  found.offer_small_moves(Vectors.of([[1e20], [0.0], [1e10], [0.0]], 1))
+  expect found.descent.layout.values == [1.0, 0.0, 1.0, 0.0]
+}
