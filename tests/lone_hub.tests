@@ -129,3 +129,19 @@ test "a point holds the hub though another differs from it only in the last digi
   points: List<List<F64>> = [[0.0, -1.0], [1.0, 9.0], [0.3, 5.0], [0.1 + 0.2, 5.0]]
   expect median(points, [6.0, 9.0, 9.0, 7.0]) == [0.3, 5.0]
 }
+
+test "a hub gets all the way to its point across a total that's all but level" {
+  points: List<List<F64>> = [
+    [1.0268044232517488, 0.28437584200882965],
+    [1.0268044232530098, 0.2843758420099945],
+    [1.0268044232517488, 0.2843758420088295],
+    [1.0268044232517488, 0.2843758420088296],
+  ]
+
+  problem = Problem {
+    ..lone_hub(points, [3.64e-9, 1.0, 1.1e-12, 1.000000004838]),
+    start: [points[1]],
+  }
+
+  expect place(problem).positions[0] == points[3]
+}
