@@ -111,6 +111,25 @@ test "it does however closely other points crowd it" (seed: u32, count: Count, d
   expect median(points + [last], weights + [holding]) == last
 }
 
+test "it does from any start, when one rival all but ties" (seed: u32, count: Count, d: Dimension) {
+  var rng = random.new(seed)
+  last = List.filled_by(d, _ => rng.normal())
+  points = List.filled_by(count, i => {
+    reach = (10.0).pow(if i == 0 { -12.0 * rng.float() } else { -8.0 - 8.0 * rng.float() })
+    last.map(x => x + reach * x * rng.normal())
+  })
+
+  weights =
+    List.filled_by(count, i => if i == 0 { 1.0 } else { (10.0).pow(-8.0 - 6.0 * rng.float()) })
+  holding = pull_on_last(points + [last], weights) + each(1e-12, 1e-9) * weights.sum()
+  problem = Problem {
+    ..lone_hub(points + [last], weights + [holding]),
+    start: [points[rng.below(count)]],
+  }
+
+  expect place(problem).positions[0] == last
+}
+
 test "a point that's outweighed doesn't" (seed: u32, count: Count, d: Dimension) {
   var problem = contest(seed, count, d, each(Spread.all), -1e-9)
   problem.start = [problem.points[count]]
