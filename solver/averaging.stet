@@ -122,20 +122,6 @@ pub fn Averaging.closing_links(self, network: Network) -> List<Size> {
   closing
 }
 
-// Says whether each link pulls along itself with its whole weight, where the averaging has the
-// hubs.
-pub fn Averaging.is_taut(self, network: Network, tolerance: F64) -> Bool {
-  var misses = @spans(network)
-  for index in 0..misses.count {
-    edit miss = misses.at(index)
-    size = length(miss)
-    for k, x in @tautness.vectors.at(index) { miss[k] = miss[k] / size - x }
-    if not length(miss) <= tolerance { return false }
-  }
-
-  true
-}
-
 pub fn Averaging.round(edit self, network: Network) {
   last_softnesses = @softnesses(network, @last_softness)
   var directions = @spans(network), lengths = List<F64>()
@@ -187,8 +173,8 @@ fn Averaging.softnesses(self, network: Network, softness: F64) -> List<F64> {
   })
 }
 
-// Returns the vector from each link's `from` to its `to`.
-fn Averaging.spans(self, network: Network) -> Vectors {
+// Returns the vector from each link's `from` to its `to`, with more digits than `proposal` gives.
+pub fn Averaging.spans(self, network: Network) -> Vectors {
   var spans = Vectors.zeros(network.links.size, @layout.dimension)
   for index, link in network.links {
     edit span = spans.at(index)

@@ -4,7 +4,7 @@
 import math
 import sorted
 import ./network { Network }
-import ./vectors { Vectors, dot, length, set_difference }
+import ./vectors { Vectors, dot, length, normalize, set_difference }
 
 // The hub on a point that holds it, and the strains that show it.
 pub data Hold { layout: Vectors, strains: Vectors }
@@ -51,10 +51,22 @@ pub fn nearest_hold(network: Network, layout: Vectors) -> Hold? {
   hold
 }
 
-// Looks for a point that holds the hub by bisection, and always finds one if the points lie along a
-// line. Averaging can't be relied on there, since the total may be all but level for a long way,
-// and the nearest point then needn't be the right one.
-pub fn bisect(network: Network, layout: Vectors) -> Hold? {
+// Says whether the pulls cancel on a hub whose links have these spans. No point elsewhere can then
+// outweigh the rest by more than a tie, since the hub would be pulled toward it.
+pub fn is_at_rest(network: Network, take spans: Vectors) -> Bool {
+  for index in 0..spans.count { normalize(edit spans.at(index)) }
+  weights = network.scaled_weights()
+  length(network.net_pulls(weights, spans).values) <= 1e-13 * weights.sum()
+}
+
+// A quick search gives up once a try fails to rule out half of the points, which never happens if
+// they lie along a line. A thorough one always finds the point, but may have to try them all.
+pub type Effort = quick | thorough
+
+// Looks for a point that holds the hub by bisection. Averaging can't be relied on near a line,
+// since the total may be all but level for a long way, and the nearest point needn't be the right
+// one.
+pub fn bisect(network: Network, layout: Vectors, effort: Effort) -> Hold? {
   claim if result is some(hold) { hold.layout.agrees_from(1, layout) }
 
   var candidates = List.filled_by(network.links.size, i => Candidate { point: i + 1, ahead: 0.0 })
@@ -73,10 +85,10 @@ pub fn bisect(network: Network, layout: Vectors) -> Hold? {
       candidate.ahead = dot(direction, span)
     }
 
-    // Along a line, each middle point rules out half. Where it doesn't, this search could be slow.
     count = candidates.size
     candidates.retain(candidate => candidate.ahead > 0.0)
-    if candidates.is_empty() or (not is_first and candidates.size > count / 2) { return none }
+    if candidates.is_empty() { return none }
+    if effort is :quick and not is_first and candidates.size > count / 2 { return none }
 
     middle = candidates.size / 2
     sorted.select_nth(edit candidates, middle, (a, b) => a.ahead < b.ahead)

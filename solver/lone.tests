@@ -1,4 +1,5 @@
 import ./network { Link }
+import /tests/rules { pull_on_last }
 
 fn star(weights: [F64]) -> Network {
   links = List.filled_by(weights.size, i => Link { from: 0, to: i + 1, weight: weights[i] })
@@ -23,7 +24,16 @@ test "along a line, bisection always finds the point that holds the hub" (
   }) else panic("there's a median")
 
   layout = layout_of([1.0, 1.0], weighted.map(((x, _)) => [3.0 * x, -4.0 * x]))
-  expect place_of(bisect(star(weights), layout)) == [3.0 * middle, -4.0 * middle]
+  expect place_of(bisect(star(weights), layout, :quick)) == [3.0 * middle, -4.0 * middle]
+}
+
+test "a thorough search finds it wherever the points are" (rivals: List<([i8; 2], u8)>) {
+  points: List<List<F64>> = rivals.map(((spot, _)) => [F64(spot[0]), F64(spot[1])])
+  weights = rivals.map(((_, weight)) => F64(weight) + 1.0)
+  winner: List<F64> = [0.5, 0.25]
+  holding = pull_on_last(points + [winner], weights) + 1e-12 * (weights.sum() + 1.0)
+  found = bisect(star(weights + [holding]), layout_of([1.0, 1.0], points + [winner]), :thorough)
+  expect place_of(found) == winner
 }
 
 const corners: List<List<F64>> = [[0.0, 0.0], [8.0, 0.0], [0.0, 8.0]]

@@ -43,12 +43,13 @@ fn Search.run(edit self, max_rounds: Size?) {
   claim @descent.has_origin_of(old @descent)
 
   is_lone = @descent.network.hub_count == 1
-  if is_lone and @accept_hold(lone.bisect(@descent.network, @descent.layout)) { return }
+  if is_lone and @accept_hold(lone.bisect(@descent.network, @descent.layout, :quick)) { return }
 
   @consider_pulls(Strains.capped(@descent.network.directions(@descent.layout)))
   if @is_settled or @descent.network.hub_count == 0 { return }
 
   var averaging = Averaging.new(@descent.network, @descent.layout), rounds = 0
+  var may_be_held = is_lone
   while not (@is_settled or averaging.is_exhausted() or max_rounds == rounds) {
     invariant Averaging.round.calls.size == rounds
     invariant if max_rounds is some(limit) { rounds <= limit }
@@ -64,11 +65,16 @@ fn Search.run(edit self, max_rounds: Size?) {
 
     // Points that differ in their last digits all look as near to the hub as rounding allows, so
     // only the averaging's finer position can show that none of them holds it.
-    if is_lone {
-      @is_settled = @is_settled and averaging.is_taut(@descent.network, @tolerance)
+    if may_be_held {
+      may_be_held = not lone.is_at_rest(@descent.network, averaging.spans(@descent.network))
     }
 
+    if may_be_held { @is_settled = false }
     rounds += 1
+  }
+
+  if may_be_held and averaging.is_exhausted() {
+    _ = @accept_hold(lone.bisect(@descent.network, @descent.layout, :thorough))
   }
 }
 
