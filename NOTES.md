@@ -3,7 +3,9 @@
 ## Open questions
 - SPEC.md doesn't say what happens when the search ends with a wide gap. Here `place` fails, so that nobody takes a rough answer for the best one, and `place_best_effort` returns what it has.
 - SPEC.md doesn't say where a hub goes when several places tie, as between two points of equal weight. Here it gets one of them, and isn't called undetermined.
-- SPEC.md doesn't say what happens when a total is too small for an F64. Here it isn't refused, and has the limits in the last two lines below. Refusing it would be safer, but would also refuse answers that are right.
+- SPEC.md doesn't say what happens when a total is too small for an F64. Here it's given as 0 and isn't refused, as the last line below says. Refusing it would be safer, but would also refuse answers that are right.
+- SPEC.md doesn't say whether a small gap is enough. Here `place` judges only the gap, so it succeeds in the two cases below where an outlier hides a misplaced hub. It could fail whenever the pulls don't follow their links, but that would also refuse good answers to problems with ties.
+- SPEC.md doesn't say how large a network has to be handled. Sparse links that aren't like a tree or a map take cubic time, and README.md has the figures. Avoiding that would take an iterative solver in place of the elimination.
 
 ## Rules that always hold
 1. No accepted step raises the total, so the answer is never worse than the layout that I started with.
@@ -16,15 +18,19 @@
 
 ## Other rules
 - A link of weight 0 is no link, so it anchors nothing. It has no pull, and nor does a link from a hub to itself or among undetermined hubs.
+- If no link in a group has a length, none of them pulls.
 - An undetermined hub gets no position even if `start` gave it one, and its links count in no total.
 - A link between two fixed points adds its cost to the total.
 - Points in the same place hold a lone hub with their weights added.
 - A lone hub, meaning one with no link to another hub, is placed to full precision whatever the tolerance. Only `max_rounds` can stop it short of its point.
 - Rule 4 allows for rounding: a point that wins by less than 1e-12 of the other weights counts as a tie.
-- The search doesn't stop at a small gap alone. It goes on until the pulls follow their links too, or precision runs out, so a distant outlier can't blur the answer.
+- The search doesn't stop at a small gap alone. It goes on until the pulls follow their links too, or precision runs out, so a distant outlier doesn't blur the answer. There are two exceptions, in which the gap still holds but nearer hubs and their pulls may be well off:
+  - Rarely, if a linked hub is pulled exactly as hard toward the other points as toward an outlier that's over about 1e8 times their spacing away.
+  - If an outlier is over about 1e350 times their spacing away. Rule 4 still holds then.
 - Where the total is all but level, as when a link is exactly as strong as its load, linked hubs may end a hair apart, and a pull may be slightly off its link's line. The gap still holds.
 - Without a `start`, each group of linked hubs starts on the point that has its heaviest link. If the total would overflow there, it starts at the weighted median of each coordinate of its points. `:too_large` is judged on the starting layout, so a `start` of your own may get past it.
 - `max_rounds` counts for each group of linked hubs. In `totals`, the groups take their steps side by side.
-- `place` fails with `:gap_too_wide` if an F64 can't hold a good enough position, as for points that differ only in their last few digits. It can also do so, and be slow about it, if the weights among linked hubs differ by a factor of more than about 1e30.
-- A total under about 1e-313 has too few digits for the default tolerance, so `place` fails with `:gap_too_wide`. If that's only one group's total beside a much larger one, `place` can succeed, and a lone hub whose own total is under about 1e-320 may then miss its point.
-- A total under 5e-324 is given as 0, and so is its gap. The search still goes on to the best layout, but `place` can't tell if `max_rounds` stopped it short.
+- `place` fails with `:gap_too_wide` if an F64 can't hold a good enough position, as for points that differ only in their last few digits.
+- It can also do so, and be slow about it, if the weights among linked hubs differ by a factor of more than about 1e20. If it succeeds then, the lightest links' pulls may be off. That doesn't apply when only links between hubs are heavy, which may be 1e200 times the rest.
+- A total under about 1e-313, or lengths that are all that small, have too few digits for the default tolerance, so `place` fails with `:gap_too_wide`. It can succeed if that's only one group beside a much larger one. A pull that small has few digits too.
+- A total under about 2.5e-324 is given as 0, and so is its gap. The search still goes on to the best layout, but `place` can't tell if `max_rounds` stopped it short.

@@ -36,7 +36,7 @@ demo/main.stet is a longer example. Build it with `stet build demo/main.stet -o 
 | `median(points, weights)` | Returns a lone hub's position, or none if no point has weight. `weights` is optional. |
 | `lone_hub(points, weights)` | Returns that `Problem`, for when you want the pulls and the gap too. |
 
-A `Problem` may have a `start`, a position for each hub, and the answer is never worse than it. `options` is optional. It has `tolerance`, the gap to reach as a share of the total (1e-9 by default, and no less than about 1e-14 can be met), and `max_rounds` (none by default). Bad input fails with an `Invalid` that names it, and a total that overflows fails with `:too_large`.
+A `Problem` may have a `start`, a position for each hub, and the answer is never worse than it. `options` is optional. It has `tolerance`, the gap to reach as a share of the total (1e-9 by default, and no less than about 1e-14 can be met), and `max_rounds` (none by default). Bad input fails with an `Invalid` that names it, and a starting layout whose total overflows fails with `:too_large`.
 
 | A `Placement` has | Which is |
 |-|-|
@@ -49,7 +49,7 @@ A `Problem` may have a `start`, a position for each hub, and the answer is never
 ## How it works
 Each round moves all the hubs to the averages of their neighbors, weighted by weight over distance (Weiszfeld's method). Lengths are softened by a shrinking amount, so that hubs can leave a point or each other, and a landing step puts them exactly there when they belong there. A Newton correction for taut links speeds the averaging up. The gap is worked out from the pulls, by code that trusts nothing about the search.
 
-As a guide, one core places a lone hub among a million points in 4 s, a tree or chain of 10,000 hubs in under 1 s, and a 100 by 100 grid of hubs in 6 s, all in the plane. If every hub is linked to most others, the time grows with the cube of their number, and 300 take 2 s.
+As a guide, one core places a lone hub among a million points in 4 s, a tree or chain of 10,000 hubs in under 1 s, and a 100 by 100 grid of hubs in 6 s, all in the plane. If every hub is linked to most others, the time grows with the cube of their number, and 300 take 2 s. It grows as fast if each hub is linked to just a few others that are picked at random: 2,000 such hubs take 20 s, and 4,000 take over 2 minutes. An outlier adds a round or so for each factor of 10 in its distance, so one at 1e300 makes a search about 20 times slower.
 
 ## What's proved
 These are about the calls that return. It isn't proved that a call ends, or that it never panics.
@@ -57,7 +57,7 @@ These are about the calls that return. It isn't proved that a call ends, or that
 - In any placement that they return, a hub has no position exactly when no chain of links with a weight joins it to a fixed point, and `undetermined()` lists just those hubs.
 - `total` is the total of the positions that you get, and if you gave a `start`, the first of `totals` is the total of that. Each link counts once, with your weight and your points, however the hubs fall into groups. The claim shares the code's arithmetic for one distance and for a sum, whose accuracy is only tested.
 - Each group's search is given your `max_rounds`, and takes no more rounds than that. That it doesn't give up sooner is only tested.
-- `place` returns the placement that `place_best_effort` does. `median` returns the hub that `place` finds for `lone_hub`, which links it to each of your points by that point's weight.
+- `place` returns the placement that `place_best_effort` does, and fails with `:gap_too_wide` only if that one's gap isn't within the tolerance. When `median` succeeds, it returns the hub that `place` finds for `lone_hub`, which links it to each of your points by that point's weight.
 
 ## What's checked on every call
 It's proved that these checks can't be skipped.
@@ -71,7 +71,7 @@ That no layout has a total under `total - gap` is **not proved**, since it rests
 
 ## What's only tested
 - That the search reaches the tolerance. The tests use problems built around a known answer, and stop the search after any round.
-- That a lone hub ends exactly on a point whose weight outweighs the pull of the rest by 1e-12 of their weight or more, and that linked hubs land exactly when a link has strength to spare.
-- That no pull exceeds its link's weight by more than rounding, that the pulls cancel at each hub, and that they follow their links.
+- That a lone hub ends exactly on a point whose weight outweighs the pull of the rest by 1e-12 of their weight or more, however close the other points are and in any unit, and that linked hubs land exactly when a link has strength to spare.
+- That no pull exceeds its link's weight by more than rounding, that the pulls cancel at each hub, and that they follow their links. No claim on a `Placement` says anything about its pulls. NOTES.md lists the cases in which they can be off.
 - That groups of hubs get the same answers together as they would apart.
 - That outliers up to 1e308, extreme units and arbitrary numbers give an honest answer or a refusal, and no panic.
