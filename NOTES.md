@@ -1,11 +1,7 @@
 # Notes
 
 ## Open questions
-- SPEC.md doesn't say what happens when the search ends with a wide gap. Here `place` fails, so that nobody takes a rough answer for the best one, and `place_best_effort` returns what it has.
-- SPEC.md doesn't say where a hub goes when several places tie, as between two points of equal weight. Here it gets one of them, and isn't called undetermined.
-- SPEC.md doesn't say what happens when a total is too small for an F64. Here it's given as 0 and isn't refused, as the last line below says. Refusing it would be safer, but would also refuse answers that are right.
-- SPEC.md doesn't say whether a small gap is enough. Here `place` judges only the gap, so it succeeds in the two cases below where an outlier hides a misplaced hub. It could fail whenever the pulls don't follow their links, but that would also refuse good answers to problems with ties.
-- SPEC.md doesn't say how large a network has to be handled. Sparse links that aren't like a tree or a map take cubic time, and README.md has the figures. Avoiding that would take an iterative solver in place of the elimination.
+- The ticket doesn't say what a move saves if it leaves a chain of hubs with no customers and no link to a fixed point. Here that chain becomes undetermined, so its links drop out of the total, and that counts as part of the saving.
 
 ## Rules that always hold
 1. No accepted step raises the total, so the answer is never worse than the layout that I started with.
@@ -15,8 +11,18 @@
 5. A hub is reported as undetermined exactly when no chain of links joins it to a fixed point.
 6. No link pulls harder than its weight, and the pulls on each hub cancel once it has settled.
 7. Input that makes no sense is refused with its reason, and never turns into a position.
+8. No customer has a choice nearer than the one that serves it, beyond rounding.
+9. With customers, the total is the true cost of the positions and the service that I'm given, and is never worse than my start.
 
 ## Other rules
+These five are limits that the owner has settled:
+- When the search ends with a wide gap, the strict calls fail, and the best-effort ones return what they have.
+- When several places tie, as between two points of equal weight, a hub gets one of them, and isn't called undetermined.
+- A total that's too small for an F64 is given as 0, and isn't refused.
+- A placing's success is judged by the gap, and not by whether the pulls follow their links.
+- Randomly linked networks may take cubic time.
+
+On placing hubs:
 - A link of weight 0 is no link, so it anchors nothing. It has no pull, and nor does a link from a hub to itself or among undetermined hubs.
 - If no link in a group has a length, none of them pulls.
 - An undetermined hub gets no position even if `start` gave it one, and its links count in no total.
@@ -34,3 +40,12 @@
 - It can also do so, and be slow about it, if the weights among linked hubs differ by a factor of more than about 1e20. If it succeeds then, the lightest links' pulls may be off. That doesn't apply when only links between hubs are heavy, which may be 1e200 times the rest.
 - A total under about 1e-313, or lengths that are all that small, have too few digits for the default tolerance, so `place` fails with `:gap_too_wide`. It can succeed if that's only one group beside a much larger one. A pull that small has few digits too.
 - A total under about 2.5e-324 is given as 0, and so is its gap. The search still goes on to the best layout, but `place` can't tell if `max_rounds` stopped it short.
+
+On serving customers:
+- The placement is for the problem with one more link for each customer, in order, from what serves it to its point. Every rule above holds of that problem.
+- Each customer is served wholly by its nearest choice that has a position, and by the first listed if several are equally near.
+- A customer of weight 0 anchors nothing and has no pull. It's unserved if none of its choices has a position. Every other customer is served.
+- When the search ends, no move saves more than the tolerance's share of the total. A move puts one hub on a customer's point, or swaps two hubs that have positions, and then customers go to their nearest choices. An undetermined hub takes along the hubs chained to it.
+- With a `start`, the first total is that of the start with each customer at its nearest choice.
+- `max_rounds` applies to each placing of the hubs, and also caps how often customers are shared out again. The strict call fails if that leaves a move open.
+- A customer is refused if its point or a choice doesn't exist, if its weight is negative or not finite, or if it has no choices.
