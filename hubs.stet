@@ -3,6 +3,7 @@
 pub module
 
 import math
+import ./solver/customers as clients
 import ./solver/descent { Descent }
 import ./solver/groups
 import ./solver/problem as problems
@@ -13,6 +14,7 @@ import ./solver/vectors { Vectors }
 pub type End = problems.End
 pub type Link = problems.Link
 pub type Problem = problems.Problem
+pub type Customer = clients.Customer
 pub type Invalid = problems.Invalid
 
 pub data Options {

@@ -103,6 +103,10 @@ test "a refusal says what's wrong, and where" {
     (Invalid.start_not_finite(7), "hub 7 has a coordinate that isn't finite"),
     (Invalid.weight_count, "one weight for each point"),
     (Invalid.tolerance, "from 0 to 1"),
+    (Invalid.customer_point(7), "customer 7 is at a point that doesn't exist"),
+    (Invalid.customer_weight(7), "customer 7 has a weight"),
+    (Invalid.customer_choice(7), "customer 7 lists a hub or a point"),
+    (Invalid.customer_no_choices(7), "customer 7 has no choices"),
   )
 
   expect "{reason}".contains(words)

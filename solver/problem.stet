@@ -14,7 +14,7 @@ pub data Problem {
   start: List<List<F64>>? = none,
 }
 
-// Why a problem was refused. Each number is an index into the problem's list of that name.
+// Why a problem was refused. Each number is an index into the list of that name.
 pub type Invalid =
   | point_dimension(Int)
   | point_not_finite(Int)
@@ -25,6 +25,10 @@ pub type Invalid =
   | start_not_finite(Int)
   | weight_count
   | tolerance
+  | customer_point(Int)
+  | customer_weight(Int)
+  | customer_choice(Int)
+  | customer_no_choices(Int)
 
 pub Invalid is Shown {
   fn text(self) -> Text {
@@ -38,6 +42,10 @@ pub Invalid is Shown {
       :start_not_finite(i) => "the start of hub {i} has a coordinate that isn't finite"
       :weight_count => "there isn't one weight for each point"
       :tolerance => "the tolerance isn't from 0 to 1"
+      :customer_point(i) => "customer {i} is at a point that doesn't exist"
+      :customer_weight(i) => "customer {i} has a weight that's negative or isn't finite"
+      :customer_choice(i) => "customer {i} lists a hub or a point that doesn't exist"
+      :customer_no_choices(i) => "customer {i} has no choices that could serve it"
     }
   }
 }
@@ -76,7 +84,7 @@ pub fn check(problem: Problem) fails Invalid {
   }
 }
 
-fn has_end(problem: Problem, end: End) -> Bool {
+pub fn has_end(problem: Problem, end: End) -> Bool {
   match end {
     :hub(hub) => 0 <= hub < problem.hub_count
     :point(point) => 0 <= point < problem.points.size
@@ -105,6 +113,8 @@ pub spec fn has_fault(problem: Problem, reason: Invalid) -> Bool {
     :start_dimension(i) => start.get(i) is some(at) and at.size != problem.dimension()
     :start_not_finite(i) => start.get(i) is some(at) and any x in at { not x.is_finite() }
     :weight_count | :tolerance => false
+    :customer_point(_) | :customer_weight(_) | :customer_choice(_) | :customer_no_choices(_) =>
+      false
   }
 }
 
@@ -121,7 +131,7 @@ spec fn is_link_of(problem: Problem, link: Link) -> Bool {
     and link.weight >= 0.0
 }
 
-spec fn is_end_of(problem: Problem, end: End) -> Bool {
+pub spec fn is_end_of(problem: Problem, end: End) -> Bool {
   (if end is :hub(hub) { hub >= 0 and hub < problem.hub_count })
     and (if end is :point(point) { point >= 0 and point < problem.points.size })
 }
