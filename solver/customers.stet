@@ -11,6 +11,12 @@ pub data Customer {
   choices: List<End>? = none,
 }
 
+pub fn Customer.all_choices(self, problem: Problem) -> List<End> {
+  claim result == @spec_choices(problem)
+
+  @choices else List.filled_by(problem.hub_count, hub => End.hub(hub))
+}
+
 pub fn check(problem: Problem, customers: [Customer]) fails Invalid {
   claim succeeds == make_sense(problem, customers)
   claim if fails reason { has_fault(problem, customers, reason) }

@@ -1,0 +1,92 @@
+// Shares customers out among their nearest choices.
+
+import ./customers as clients { Customer }
+import ./precise
+import ./problem { End, Link, Problem }
+
+// A position for each hub, or none for one that's undetermined.
+pub type Layout = List<List<F64>?>
+
+// Returns what serves each customer, or none if none of its choices has a position.
+pub fn share_out(problem: Problem, customers: [Customer], layout: Layout) -> List<End?> {
+  claim are_nearest(result, problem, customers, layout)
+
+  customers.map(customer => nearest(problem, layout, customer))
+}
+
+// Returns the customer's nearest choice, and the first listed if several are equally near.
+pub fn nearest(problem: Problem, layout: Layout, customer: Customer) -> End? {
+  claim is_nearest(result, problem, customer, layout)
+
+  home = problem.points[customer.point]
+  var best: End? = none, least = (false, 0.0)
+  for choice in customer.all_choices(problem) {
+    position = position_of(problem, layout, choice) else continue
+    far = remoteness(home, position)
+    if best is none or far < least { (best, least) = (choice, far) }
+  }
+
+  best
+}
+
+pub fn position_of(problem: Problem, layout: Layout, end: End) -> [F64]? {
+  match end {
+    :hub(hub) => try layout[hub]
+    :point(point) => problem.points[point]
+  }
+}
+
+const shrink = (1.0).ldexp(-64)
+
+// Returns a key that puts distances in order, including those that are too large for an F64.
+fn remoteness(from: [F64], to: [F64]) -> (Bool, F64) {
+  length = precise.distance(from, to).value()
+  if length.is_finite() { return (false, length) }
+  (true, precise.distance(from.map(x => x * shrink), to.map(x => x * shrink)).value())
+}
+
+// Returns a link for each customer, from what serves it to its point. One of weight 0 is linked to
+// itself, so that what serves it makes no difference to the search.
+pub fn links_of(customers: [Customer], served_by: [End?]) -> List<Link> {
+  List.filled_by(customers.size, i => {
+    to: End = :point(customers[i].point)
+    if customers[i].weight == 0.0 { return Link { from: to, to, weight: 0.0 } }
+    from = served_by[i] else panic("a customer with a weight always has a choice with a position")
+    Link { from, to, weight: customers[i].weight }
+  })
+}
+
+pub spec fn are_nearest(
+  served_by: [End?],
+  problem: Problem,
+  customers: [Customer],
+  layout: Layout,
+) -> Bool {
+  served_by.size == customers.size
+    and every i, customer in customers { is_nearest(served_by[i], problem, customer, layout) }
+}
+
+// The server is a choice with a position, none is nearer, and none before it is as near. There's no
+// server only if no choice has a position.
+spec fn is_nearest(server: End?, problem: Problem, customer: Customer, layout: Layout) -> Bool {
+  choices = customer.spec_choices(problem)
+  chosen = server
+    else return every choice in choices { reach(problem, layout, customer, choice) is none }
+  least = reach(problem, layout, customer, chosen) else return false
+  at = choices.find(chosen) else return false
+  every index, choice in choices {
+    if reach(problem, layout, customer, choice) is some(far) {
+      if index < at { not far <= least } else { not far < least }
+    }
+  }
+}
+
+spec fn reach(problem: Problem, layout: Layout, customer: Customer, choice: End) -> (Bool, F64)? {
+  home = try problem.points.get(customer.point)
+  position = match choice {
+    :hub(hub) => try (try layout.get(hub))
+    :point(point) => try problem.points.get(point)
+  }
+
+  if home.size == position.size { remoteness(home, position) } else { none }
+}
