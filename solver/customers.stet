@@ -17,6 +17,11 @@ pub fn Customer.all_choices(self, problem: Problem) -> List<End> {
   @choices else List.filled_by(problem.hub_count, hub => End.hub(hub))
 }
 
+pub fn Customer.may_use(self, hub: Int) -> Bool {
+  listed = @choices else return true
+  listed.has(:hub(hub))
+}
+
 pub fn check(problem: Problem, customers: [Customer]) fails Invalid {
   claim succeeds == make_sense(problem, customers)
   claim if fails reason { has_fault(problem, customers, reason) }
