@@ -2,6 +2,8 @@
 
 pub module
 
+part serving
+
 import math
 import ./solver/customers as clients
 import ./solver/descent { Descent }
@@ -91,6 +93,20 @@ pub fn place_best_effort(problem: Problem, options: Options = Options {}) -> Pla
   claim never fails Unsolved.gap_too_wide
   claim before search(_, _, max_rounds) { max_rounds == options.max_rounds }
 
+  solve(problem, options, :move)
+}
+
+// With :stay, the search only supplies the pulls and the gap, and the hubs are left at their start.
+type Motion = move | stay
+
+fn solve(problem: Problem, options: Options, motion: Motion) -> Placement fails Invalid | Unsolved {
+  claim (fails Invalid) == not is_sound(problem, options)
+  claim if fails Invalid(reason) { is_true_reason(problem, options, reason) }
+  claim if succeeds { has_anchored_positions(problem, result) }
+  claim if succeeds { has_true_totals(problem, result) and never_rises(result) }
+  claim never fails Unsolved.gap_too_wide
+  claim before search(_, _, max_rounds) { max_rounds == options.max_rounds }
+
   problems.check(problem)
   if not 0.0 <= options.tolerance <= 1.0 { fail Invalid.tolerance }
 
@@ -109,10 +125,13 @@ pub fn place_best_effort(problem: Problem, options: Options = Options {}) -> Pla
     descent = Descent.new(take group.network, take group.start)
     if not descent.total().is_finite() { fail Unsolved.too_large }
 
+    unmoved = if motion is :stay { some(copy descent) } else { none }
+
     // Half the tolerance leaves room for rounding when the groups are added up.
     found = search(descent, options.tolerance / 2.0, options.max_rounds)
-    positions.set_rows(group.hubs, found.descent.layout)
-    spec layouts = layouts + [found.descent.layout]
+    kept = unmoved else found.descent
+    positions.set_rows(group.hubs, kept.layout)
+    spec layouts = layouts + [kept.layout]
     for index, source in group.sources {
       weight = problem.links[source.link].weight
       factor = if source.is_reversed { -weight } else { weight }
@@ -120,7 +139,7 @@ pub fn place_best_effort(problem: Problem, options: Options = Options {}) -> Pla
     }
 
     floors.push(found.floor)
-    histories.push(found.descent.totals)
+    histories.push(kept.totals)
   }
 
   totals = side_by_side(histories)

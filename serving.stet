@@ -1,0 +1,117 @@
+// Places the hubs and shares out the customers together, by doing each in turn.
+
+part of hubs
+
+import ./solver/seeding
+import ./solver/sharing { Layout, links_of, share_out }
+
+pub data Service {
+  // What serves each customer. It's none only for one of weight 0 whose choices are all
+  // undetermined.
+  served_by: List<End?>,
+  // This is for the problem with a link added for each customer, in order after its own, from what
+  // serves it to its point. Another sharing of the customers may cost less than `total - gap`.
+  placement: Placement,
+}
+
+// Serves each customer from its nearest choice, with the hubs placed for that sharing. Fails with
+// :gap_too_wide if the gap isn't within the tolerance.
+pub fn serve(problem: Problem, customers: [Customer], options: Options = Options {}) -> Service
+    fails Invalid | Unsolved {
+  service = serve_best_effort(problem, customers, options)
+  placement = service.placement
+  if not placement.gap <= options.tolerance * placement.total { fail Unsolved.gap_too_wide }
+  service
+}
+
+// Does the same search as `serve`, but returns what it found. Customers are still at their nearest
+// choices, and the gap is still true.
+pub fn serve_best_effort(
+  problem: Problem,
+  customers: [Customer],
+  options: Options = Options {},
+) -> Service fails Invalid | Unsolved {
+  problems.check(problem)
+  if not 0.0 <= options.tolerance <= 1.0 { fail Invalid.tolerance }
+  clients.check(problem, customers)
+
+  first_layout: Layout = match problem.start {
+    some(start) => start.map(position => some(position))
+    none => seeding.spread(problem, customers)
+  }
+
+  var linked = with_links(problem, links_of(customers, share_out(problem, customers, first_layout)))
+  var totals = List<F64>(), visits = Visits {}, resharings = 0
+  loop {
+    var placement = place_best_effort(linked, options)
+    var served_by = share_out(problem, customers, placement.positions)
+    is_at_limit = options.max_rounds is some(limit) and resharings >= limit
+    visit = visits.count(linked, placement.total)
+
+    if not has_links(linked, links_of(customers, served_by)) {
+      // Without a start, the first sharing is only a guess, and has no layout to fall back on.
+      if linked.start is none or (visit == 1 and not is_at_limit) {
+        totals += placement.totals
+        linked = starting_at(problem, customers, placement.positions)
+        resharings += 1
+        continue
+      }
+
+      // The customers can't follow the hubs any more, so the hubs stay where they're the nearest.
+      placement = solve(linked, options, :stay)
+      served_by = share_out(problem, customers, placement.positions)
+    }
+
+    placement.totals = leveled(totals + placement.totals, problem.hub_count)
+    return Service { served_by, placement }
+  }
+}
+
+fn with_links(problem: Problem, added: [Link]) -> Problem {
+  Problem { ..problem, links: problem.links + added }
+}
+
+fn has_links(linked: Problem, added: [Link]) -> Bool {
+  linked.links.last_items(added.size) == added
+}
+
+// Returns the problem of placing the hubs from `layout`, with each customer at its nearest choice.
+fn starting_at(problem: Problem, customers: [Customer], layout: Layout) -> Problem {
+  var linked = with_links(problem, links_of(customers, share_out(problem, customers, layout)))
+
+  // A hub with no position serves nobody, so it stays undetermined and its start isn't used.
+  linked.start = layout.map(position => position else List.filled(problem.dimension(), 0.0))
+  linked
+}
+
+// The sharings that the search has had since its total last fell. Rounding could send it round the
+// same ones for ever.
+type Visits { least: F64 = F64.infinity(), counts: Map<List<End>, Int> = Map() }
+
+// Counts a visit to a problem's sharing, and returns how many there have been.
+fn Visits.count(edit self, linked: Problem, total: F64) -> Int {
+  if total < @least { self = Visits { least: total } }
+  servers = linked.links.map(link => link.from)
+  @counts.increment(servers)
+  @counts[servers]
+}
+
+// Each group's total is rounded by itself, so a customer that changes groups and saves next to
+// nothing can raise their sum in its last digits. This takes that rounding out of the earlier
+// totals.
+fn leveled(take totals: List<F64>, hub_count: Size) -> List<F64> {
+  for step in reverse 1..totals.size {
+    if totals[step] <= totals[step - 1] { continue }
+    if not totals[step] <= most_by_rounding(totals[step - 1], hub_count) {
+      panic("sharing the customers out again raised the total")
+    }
+
+    totals[step - 1] = totals[step]
+  }
+
+  totals
+}
+
+fn most_by_rounding(total: F64, hub_count: Size) -> F64 {
+  total * (1.0 + 1e-14) + 1e-323 * F64(hub_count + 1)
+}
