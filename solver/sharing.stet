@@ -19,7 +19,7 @@ pub fn nearest(problem: Problem, layout: Layout, customer: Customer) -> End? {
   claim is_nearest(result, problem, customer, layout)
 
   home = problem.points[customer.point]
-  var best: End? = none, least = (false, 0.0)
+  var best: End? = none, least = (0, 0.0)
   for choice in customer.all_choices(problem) {
     position = position_of(problem, layout, choice) else continue
     far = remoteness(home, position)
@@ -37,12 +37,15 @@ pub fn position_of(problem: Problem, layout: Layout, end: End) -> [F64]? {
 }
 
 const shrink = (1.0).ldexp(-64)
+const magnifier = (1.0).ldexp(600)
 
-// Returns a key that puts distances in order, including those that are too large for an F64.
-fn remoteness(from: [F64], to: [F64]) -> (Bool, F64) {
+// Returns a key that puts distances in order. One that's too small for an F64 to have all its
+// digits, or too large for it, is rescaled and ranked before or after the rest.
+fn remoteness(from: [F64], to: [F64]) -> (Int, F64) {
   length = precise.distance(from, to).value()
-  if length.is_finite() { return (false, length) }
-  (true, precise.distance(from.map(x => x * shrink), to.map(x => x * shrink)).value())
+  if length < 1e-280 { return (-1, precise.distance(from, to, magnifier).value()) }
+  if length.is_finite() { return (0, length) }
+  (1, precise.distance(from.map(x => x * shrink), to.map(x => x * shrink)).value())
 }
 
 // Returns a link for each customer, from what serves it to its point. One of weight 0 is linked to
@@ -81,7 +84,7 @@ spec fn is_nearest(server: End?, problem: Problem, customer: Customer, layout: L
   }
 }
 
-spec fn reach(problem: Problem, layout: Layout, customer: Customer, choice: End) -> (Bool, F64)? {
+spec fn reach(problem: Problem, layout: Layout, customer: Customer, choice: End) -> (Int, F64)? {
   home = try problem.points.get(customer.point)
   position = match choice {
     :hub(hub) => try (try layout.get(hub))

@@ -29,6 +29,12 @@ test "distances that are too large for an F64 are still told apart" {
   expect nearest(problem, [at(1e308), none, at(7e307)], Customer { point: 0 }) == :hub(2)
 }
 
+test "so are distances that would round to the same tiny number" {
+  problem = Problem { ..road, points: [[0.0, 0.0]] }
+  layout: Layout = [some([1.5e-323, 5e-324]), some([1.5e-323, 0.0]), some([1e-279, 0.0])]
+  expect nearest(problem, layout, Customer { point: 0 }) == :hub(1)
+}
+
 test "each customer is linked from what serves it, unless it has no weight" {
   customers = [Customer { point: 2, weight: 3.0 }, Customer { point: 1, weight: 0.0 }]
   expect links_of(customers, [some(:hub(1)), each(some(End.hub(0)), none)]) == [
