@@ -53,13 +53,14 @@ pub fn Placement.undetermined(self) -> List<Int> {
   hubs
 }
 
-pub type Unsolved = too_large | gap_too_wide
+pub type Unsolved = too_large | gap_too_wide | move_left
 
 Unsolved is Shown {
   fn text(self) -> Text {
     match self {
       :too_large => "a length or the total of the starting layout is too large for an F64"
       :gap_too_wide => "max_rounds or the precision of an F64 ran out before the tolerance was met"
+      :move_left => "max_rounds ran out while moving a hub could still save more than the tolerance"
     }
   }
 }

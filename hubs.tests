@@ -114,6 +114,7 @@ test "a refusal says what's wrong, and where" {
 
 expect "{Unsolved.too_large}".contains("too large")
 expect "{Unsolved.gap_too_wide}".contains("before the tolerance was met")
+expect "{Unsolved.move_left}".contains("moving a hub could still save")
 
 test "a total that doesn't fit in an F64 is refused" {
   links: List<Link> = [link(:hub(0), :point(0)), link(:hub(0), :point(1))]

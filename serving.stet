@@ -2,6 +2,7 @@
 
 part of hubs
 
+import ./solver/moves
 import ./solver/seeding
 import ./solver/sharing { Layout, links_of, share_out }
 
@@ -14,14 +15,16 @@ pub data Service {
   placement: Placement,
 }
 
-// Serves each customer from its nearest choice, with the hubs placed for that sharing. Fails with
-// :gap_too_wide if the gap isn't within the tolerance.
+// Serves each customer from its nearest choice, with the hubs placed so that no move of one saves
+// more than the tolerance. Fails with :gap_too_wide if the gap isn't within the tolerance, or else
+// with :move_left if max_rounds ended the search before such a move.
 pub fn serve(problem: Problem, customers: [Customer], options: Options = Options {}) -> Service
     fails Invalid | Unsolved {
-  service = serve_best_effort(problem, customers, options)
-  placement = service.placement
+  ending = alternate(problem, customers, options)
+  placement = ending.service.placement
   if not placement.gap <= options.tolerance * placement.total { fail Unsolved.gap_too_wide }
-  service
+  if ending.is_move_left { fail Unsolved.move_left }
+  take ending.service
 }
 
 // Does the same search as `serve`, but returns what it found. Customers are still at their nearest
@@ -31,6 +34,13 @@ pub fn serve_best_effort(
   customers: [Customer],
   options: Options = Options {},
 ) -> Service fails Invalid | Unsolved {
+  alternate(problem, customers, options).service
+}
+
+data Ending { service: Service, is_move_left: Bool }
+
+fn alternate(problem: Problem, customers: [Customer], options: Options) -> Ending
+    fails Invalid | Unsolved {
   problems.check(problem)
   if not 0.0 <= options.tolerance <= 1.0 { fail Invalid.tolerance }
   clients.check(problem, customers)
@@ -46,24 +56,30 @@ pub fn serve_best_effort(
     var placement = place_best_effort(linked, options)
     var served_by = share_out(problem, customers, placement.positions)
     is_at_limit = options.max_rounds is some(limit) and resharings >= limit
-    visit = visits.count(linked, placement.total)
+    is_repeat = not visits.add(linked, placement.total)
 
-    if not has_links(linked, links_of(customers, served_by)) {
-      // Without a start, the first sharing is only a guess, and has no layout to fall back on.
-      if linked.start is none or (visit == 1 and not is_at_limit) {
-        totals += placement.totals
-        linked = starting_at(problem, customers, placement.positions)
-        resharings += 1
-        continue
-      }
-
-      // The customers can't follow the hubs any more, so the hubs stay where they're the nearest.
+    // If the customers can't follow the hubs any more, the hubs stay where they're the nearest.
+    // Without a start, the first sharing is only a guess, and there's nowhere for them to stay.
+    is_final = (is_at_limit or is_repeat) and linked.start is not none
+    if is_final and not has_links(linked, links_of(customers, served_by)) {
       placement = solve(linked, options, :stay)
       served_by = share_out(problem, customers, placement.positions)
     }
 
-    placement.totals = leveled(totals + placement.totals, problem.hub_count)
-    return Service { served_by, placement }
+    var next = placement.positions
+    if has_links(linked, links_of(customers, served_by)) {
+      moved = moves.improved(problem, customers, placement.positions, options.tolerance)
+      next = (if is_at_limit { none } else { moved }) else {
+        placement.totals = leveled(totals + placement.totals, problem.hub_count)
+        return Ending { service: Service { served_by, placement }, is_move_left: moved is not none }
+      }
+    } else if is_final {
+      panic("the customers were shared out for the layout that the hubs stayed in")
+    }
+
+    totals += placement.totals
+    linked = starting_at(problem, customers, next)
+    resharings += 1
   }
 }
 
@@ -86,14 +102,12 @@ fn starting_at(problem: Problem, customers: [Customer], layout: Layout) -> Probl
 
 // The sharings that the search has had since its total last fell. Rounding could send it round the
 // same ones for ever.
-type Visits { least: F64 = F64.infinity(), counts: Map<List<End>, Int> = Map() }
+type Visits { least: F64 = F64.infinity(), sharings: Set<List<End>> = Set() }
 
-// Counts a visit to a problem's sharing, and returns how many there have been.
-fn Visits.count(edit self, linked: Problem, total: F64) -> Int {
+// Returns false if the problem's sharing was there already.
+fn Visits.add(edit self, linked: Problem, total: F64) -> Bool {
   if total < @least { self = Visits { least: total } }
-  servers = linked.links.map(link => link.from)
-  @counts.increment(servers)
-  @counts[servers]
+  @sharings.add(linked.links.map(link => link.from))
 }
 
 // Each group's total is rounded by itself, so a customer that changes groups and saves next to

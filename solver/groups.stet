@@ -152,7 +152,7 @@ pub fn split(problem: Problem, is_anchored: [Bool]) -> List<Group> {
 }
 
 // Returns, for each hub, the first of those that links among hubs join it to.
-fn first_linked_hubs(problem: Problem) -> List<Size> {
+pub fn first_linked_hubs(problem: Problem) -> List<Size> {
   proved require problems.makes_sense(problem)
   claim result.size == problem.hub_count
   claim every hub, first in result { first <= hub }

@@ -37,6 +37,18 @@ test "case 1: two hubs that start in one village end with one each" {
   expect sites(found) == [at(1.0), at(1.0), at(1.0), at(11.0), at(11.0), at(11.0)]
 }
 
+fn two_roads() -> Problem {
+  points: List<List<F64>> = [[0.0, 0.0], [0.0, 1.0], [10.0, 0.0], [10.0, 1.0]]
+  Problem { points, hub_count: 2, links: [], start: [[5.0, 0.0], [5.0, 1.0]] }
+}
+
+test "case 2: hubs that are each at a best place still leave a poor layout" {
+  found = served(two_roads(), one_at_each(two_roads()))
+  expect found.placement.totals[0] == 20.0 and found.placement.total == 2.0
+  [a, b, c, d] = found.served_by else panic("there are four customers")
+  expect a == b and c == d and a != c
+}
+
 test "case 3: an existing depot keeps the customer that's nearer to it" {
   points: List<List<F64>> = [[3.0, 4.0], [20.0, 0.0], [20.0, 5.0], [24.0, 3.0], [0.0, 0.0]]
   customers = List.filled_by(4, point => {
@@ -114,6 +126,31 @@ test "when customers may not be shared out again, the hubs stay where they're th
   // With this sharing, the second hub would save 11 by going to 10.
   expect 11.0 <= found.placement.gap <= 11.0 + 1e-12
   expect hubs.serve(two_villages(), customers, Options { max_rounds: 1 }).placement.total == 4.0
+}
+
+test "a move that the limit leaves open fails, unless it's within the tolerance" {
+  customers = one_at_each(two_roads())
+  options = Options { max_rounds: 0 }
+  expect hubs.serve(two_roads(), customers, options) fails Unsolved.move_left
+  expect hubs.serve_best_effort(two_roads(), customers, options).placement.total == 20.0
+  expect hubs.serve(two_roads(), customers, Options { max_rounds: 1 }).placement.total == 2.0
+
+  // A move saves 18 of the 20.
+  expect hubs.serve(two_roads(), customers, Options { ..options, tolerance: 0.89 }) fails Unsolved
+  expect hubs.serve(two_roads(), customers, Options { ..options, tolerance: 0.91 }) succeeds
+}
+
+test "an undetermined hub takes along the hubs chained to it" {
+  problem = Problem {
+    points: line([0.0, 10.0]),
+    hub_count: 3,
+    links: [Link { from: :hub(1), to: :hub(2), weight: 100.0 }],
+    start: line([0.0, 50.0, 90.0]),
+  }
+
+  found = served(problem, [Customer { point: 0, weight: 2.0 }, Customer { point: 1 }])
+  expect found.placement.totals[0] == 10.0
+  expect found.placement.positions == [at(0.0), at(10.0), at(10.0)]
 }
 
 test "a customer of weight 0 that changes hubs doesn't use up the limit" {

@@ -1,0 +1,64 @@
+// Looks for a way out of a layout in which each hub is already at its best for its own customers.
+
+import ./customers { Customer }
+import ./groups
+import ./precise { Cost }
+import ./problem { Problem }
+import ./sharing { Layout, links_of, position_of, share_out }
+import ./survey { Survey }
+
+type Move = put(Size, Int)
+
+// A smaller share of the total than this could be rounding, which would never end the search.
+const least_share = 4e-15
+
+// Returns the layout after a move that saves more than the tolerance's share of the total, if there
+// is one. The survey only proposes a move, and the totals decide.
+pub fn improved(
+  problem: Problem,
+  customers: [Customer],
+  layout: Layout,
+  tolerance: F64,
+) -> Layout? {
+  total = total_of(problem, customers, layout)
+  goal = total - max(tolerance, least_share) * total
+  survey = Survey.new(problem, customers, layout)
+  moved = made(try most_promising(survey, problem, customers), survey, problem, layout)
+  if total_of(problem, customers, moved) < goal { moved } else { none }
+}
+
+fn most_promising(survey: Survey, problem: Problem, customers: [Customer]) -> Move? {
+  var best: Move? = none, most = 0.0
+  for customer in customers {
+    for hub, saving in survey.savings_at(problem.points[customer.point]) {
+      if saving > most { (best, most) = (:put(hub, customer.point), saving) }
+    }
+  }
+
+  best
+}
+
+// Returns the layout after the move.
+fn made(move: Move, survey: Survey, problem: Problem, take layout: Layout) -> Layout {
+  :put(moving, point) = move
+  for hub, leader in survey.leaders {
+    if leader == survey.leaders[moving] { layout[hub] = problem.points[point] }
+  }
+
+  layout
+}
+
+// Returns the total with each customer at its nearest choice. It isn't finite if it's too large.
+fn total_of(problem: Problem, customers: [Customer], layout: Layout) -> F64 {
+  links = problem.links + links_of(customers, share_out(problem, customers, layout))
+  is_anchored = groups.anchored_hubs(Problem { ..problem, links })
+  var total = Cost.new()
+  for link in links {
+    if link.weight == 0.0 or (link.from is :hub(hub) and not is_anchored[hub]) { continue }
+    from = position_of(problem, layout, link.from) else panic("an anchored hub has a position")
+    to = position_of(problem, layout, link.to) else panic("an anchored hub has a position")
+    total = total.plus_link(link.weight, from, to)
+  }
+
+  total.value()
+}

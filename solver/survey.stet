@@ -1,0 +1,121 @@
+// Estimates what each move would save, with customers then going to their nearest choices.
+//
+// It's enough to know each customer's nearest and second nearest choice, so one pass over the
+// customers prices the move of every hub to one site (Whitaker's fast interchange).
+
+import ./customers { Customer }
+import ./groups
+import ./precise
+import ./problem { End, Problem }
+import ./sharing { Layout, nearest, position_of }
+import ./vectors { Vectors }
+
+pub type Survey {
+  // These are for the customers that have a weight.
+  homes: Vectors,
+  standings: List<Standing>,
+  // For each hub, the problem's own links to it.
+  tethers: List<List<Tether>>,
+  // Hubs that move as one have the same leader. Those are the undetermined ones in a chain.
+  pub readonly leaders: List<Size>,
+}
+
+data Standing {
+  weight: F64,
+  // The hub that serves the customer, or none if a point does.
+  hub: Int?,
+  // How far it is from what serves it, and from the nearest of its other choices.
+  length: F64,
+  fallback: F64,
+  // The leaders of the hubs on its list, if it has one.
+  listed: List<Size>?,
+}
+
+// A link as one of its hubs sees it.
+data Tether { far_end: End, far_position: List<F64>, weight: F64, length: F64 }
+
+// A hub has to have a position in `layout` if one that it's linked to has.
+pub fn Survey.new(problem: Problem, customers: [Customer], layout: Layout) -> Survey {
+  var leaders = groups.first_linked_hubs(problem)
+  for hub, position in layout {
+    if position is not none { leaders[hub] = hub }
+  }
+
+  var tethers = List.filled(problem.hub_count, List<Tether>())
+  for link in problem.links {
+    if link.weight == 0.0 or link.from == link.to { continue }
+    for (near_end, far_end) in [(link.from, link.to), (link.to, link.from)] {
+      :hub(hub) = near_end else continue
+      position = layout[hub] else continue
+      far_position = position_of(problem, layout, far_end) else panic("it's linked to this one")
+      length = distance(position, far_position)
+      tethers[hub].push(Tether { far_end, far_position, weight: link.weight, length })
+    }
+  }
+
+  paying = customers.filter(customer => customer.weight > 0.0)
+  Survey {
+    homes: Vectors.of(paying.map(customer => problem.points[customer.point]), problem.dimension()),
+    standings: paying.map(customer => standing_of(problem, layout, leaders, customer)),
+    tethers,
+    leaders,
+  }
+}
+
+fn standing_of(problem: Problem, layout: Layout, leaders: [Size], customer: Customer) -> Standing {
+  server = nearest(problem, layout, customer) else panic("a customer with a weight is served")
+  var length = F64.infinity(), fallback = F64.infinity(), listed = List<Size>()
+  for choice in customer.all_choices(problem) {
+    if customer.choices is not none and choice is :hub(hub) { listed.push_unique(leaders[hub]) }
+    position = position_of(problem, layout, choice) else continue
+    far = distance(problem.points[customer.point], position)
+    if choice == server { length = far } else { fallback = min(fallback, far) }
+  }
+
+  Standing {
+    weight: customer.weight,
+    hub: if server is :hub(hub) { hub } else { none },
+    length,
+    fallback,
+    listed: customer.choices.map(_ => listed),
+  }
+}
+
+// Returns what each hub would save by going to `site`. One that has a leader goes with it.
+pub fn Survey.savings_at(self, site: [F64]) -> List<F64> {
+  var savings = List.filled(@leaders.size, 0.0), for_any_hub = 0.0
+  for i, standing in @standings {
+    length = distance(@homes.at(i), site)
+    if length < standing.length {
+      saving = standing.weight * (standing.length - length)
+      if standing.listed is some(leaders) {
+        for leader in leaders { savings[leader] += saving }
+      } else {
+        for_any_hub += saving
+      }
+    } else if standing.hub is some(hub) {
+      savings[hub] -= standing.weight * (min(length, standing.fallback) - standing.length)
+    }
+  }
+
+  List.filled_by(@leaders.size, hub => {
+    for_any_hub + savings[@leaders[hub]] + @tethers[hub].sum(tether => tether.saving_at(site))
+  })
+}
+
+fn Tether.saving_at(self, site: [F64]) -> F64 {
+  @weight * (@length - distance(site, @far_position))
+}
+
+// This is faster than precise.distance, and may be off in its last digits. It's infinite if it's
+// too large for an F64.
+fn distance(from: [F64], to: [F64]) -> F64 {
+  require from.size == to.size
+
+  var squares = 0.0
+  for k, x in to { squares += (x - from[k]) * (x - from[k]) }
+  if 1e-280 < squares < 1e280 { return squares.sqrt() }
+
+  length = precise.distance(from, to).value()
+  if length.is_finite() { length } else { F64.infinity() }
+}

@@ -1,0 +1,122 @@
+// Generated problems with customers, checked against a model that tries every move.
+
+import hubs { Customer, End, Link, Options, Problem, Service, Unsolved }
+import random
+import ./rules { expect_balanced, expect_taut }
+import ./service_rules { Layout, expect_fair, expect_from_start, linked, reached, total_of }
+
+pub data Case { problem: Problem, customers: List<Customer> }
+
+// On a grid, many distances and weights tie.
+pub fn any_case(seed: u32, is_on_grid: Bool) -> Case {
+  var rng = random.new(seed)
+  dimension = 1 + rng.below(2)
+  hub_count = 1 + rng.below(4)
+  point_count = 2 + rng.below(7)
+  var spots = List.filled_by(point_count + hub_count, _ => {
+    List.filled_by(dimension, _ => if is_on_grid { F64(rng.below(7)) } else { rng.normal() })
+  })
+
+  start = spots.split_off(point_count)
+  var problem = Problem { points: spots, hub_count, links: [] }
+  if rng.below(3) > 0 { problem.start = start }
+  problem.links = List.filled_by(rng.below(4), _ => {
+    from = any_end(edit rng, problem)
+    Link { from, to: any_end(edit rng, problem), weight: any_weight(edit rng, is_on_grid) }
+  })
+
+  listing = rng.below(3)
+  customers = List.filled_by(rng.below(10), _ => {
+    choices = List.filled_by(1 + rng.below(3), _ => any_end(edit rng, problem))
+    Customer {
+      point: rng.below(point_count),
+      weight: any_weight(edit rng, is_on_grid),
+      choices: if rng.below(2) < listing { choices } else { none },
+    }
+  })
+
+  Case { problem, customers }
+}
+
+fn any_end(edit rng: random.Rng, problem: Problem) -> End {
+  if rng.below(4) == 0 { return :point(rng.below(problem.points.size)) }
+  :hub(rng.below(problem.hub_count))
+}
+
+fn any_weight(edit rng: random.Rng, is_on_grid: Bool) -> F64 {
+  if rng.below(8) == 0 { return 0.0 }
+  if is_on_grid { F64(1 + rng.below(3)) } else { 0.1 + 3.0 * rng.float() }
+}
+
+// Returns the most that any one move saves.
+pub fn best_saving(case: Case, layout: Layout) -> F64 {
+  Case { problem, customers } = case
+  total = total_of(problem, customers, layout)
+  var most = 0.0
+  for hub, position in layout {
+    is_chained = reached(problem, end => end == :hub(hub))
+    for customer in customers {
+      moved = List.filled_by(layout.size, other => {
+        is_moved = other == hub or (position is none and is_chained[other])
+        if is_moved { some(problem.points[customer.point]) } else { layout[other] }
+      })
+
+      most = max(most, total - total_of(problem, customers, moved))
+    }
+  }
+
+  most
+}
+
+fn expect_rules(case: Case, found: Service) {
+  expect_fair(case.problem, case.customers, found)
+  expect_from_start(case.problem, case.customers, found)
+}
+
+test "the search ends with no move that saves more than the tolerance" (seed: u32, grid: Bool) {
+  case = any_case(seed, grid)
+  tolerance = each(1e-9, 0.05)
+  found = hubs.serve(case.problem, case.customers, Options { tolerance })
+  expect_rules(case, found)
+  expect best_saving(case, found.placement.positions) <= (tolerance + 1e-14) * found.placement.total
+}
+
+test "the pulls are those of the problem with a link for each customer" (seed: u32) {
+  case = any_case(seed, false)
+  found = hubs.serve(case.problem, case.customers)
+  whole = linked(case.problem, case.customers, found.served_by)
+  expect_balanced(whole, found.placement)
+  expect_taut(whole, found.placement)
+}
+
+test "a search that's cut short is honest, and fails just when it should" (seed: u32, grid: Bool) {
+  case = any_case(seed, grid)
+  options = Options { max_rounds: each(0, 1, 2, 8) }
+  found = hubs.serve_best_effort(case.problem, case.customers, options)
+  expect_rules(case, found)
+
+  placement = found.placement
+  least = hubs.place(linked(case.problem, case.customers, found.served_by)).total
+  expect placement.total - placement.gap <= least * (1.0 + 1e-15)
+
+  if placement.gap > 1e-9 * placement.total {
+    expect hubs.serve(case.problem, case.customers, options) fails Unsolved.gap_too_wide
+  } else if best_saving(case, placement.positions) > 1e-9 * placement.total {
+    expect hubs.serve(case.problem, case.customers, options) fails Unsolved.move_left
+  } else {
+    expect hubs.serve(case.problem, case.customers, options) == found
+  }
+}
+
+test "the search ends even with no tolerance" (seed: u32, grid: Bool) {
+  case = any_case(seed, grid)
+  found = hubs.serve_best_effort(case.problem, case.customers, Options { tolerance: 0.0 })
+  expect_rules(case, found)
+  expect best_saving(case, found.placement.positions) <= 1e-14 * found.placement.total
+}
+
+test "with no customers, it's the same as place" (seed: u32, grid: Bool) {
+  problem = any_case(seed, grid).problem
+  found = hubs.serve(problem, [])
+  expect found.served_by.is_empty() and found.placement == hubs.place(problem)
+}
