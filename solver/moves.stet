@@ -7,7 +7,8 @@ import ./problem { Problem }
 import ./sharing { Layout, links_of, position_of, share_out }
 import ./survey { Survey }
 
-type Move = put(Size, Int)
+// Puts a hub on one of the problem's points, or swaps the positions of two hubs.
+type Move = put(Size, Int) | swap(Size, Size)
 
 // A smaller share of the total than this could be rounding, which would never end the search.
 const least_share = 4e-15
@@ -23,15 +24,29 @@ pub fn improved(
   total = total_of(problem, customers, layout)
   goal = total - max(tolerance, least_share) * total
   survey = Survey.new(problem, customers, layout)
-  moved = made(try most_promising(survey, problem, customers), survey, problem, layout)
+  moved = made(try most_promising(survey, problem, customers, layout), survey, problem, layout)
   if total_of(problem, customers, moved) < goal { moved } else { none }
 }
 
-fn most_promising(survey: Survey, problem: Problem, customers: [Customer]) -> Move? {
+fn most_promising(
+  survey: Survey,
+  problem: Problem,
+  customers: [Customer],
+  layout: Layout,
+) -> Move? {
   var best: Move? = none, most = 0.0
   for customer in customers {
     for hub, saving in survey.savings_at(problem.points[customer.point]) {
       if saving > most { (best, most) = (:put(hub, customer.point), saving) }
+    }
+  }
+
+  for a, position in layout {
+    site_a = position else continue
+    for b in 0..a {
+      site_b = layout[b] else continue
+      saving = survey.saving_in_swap(a, b, site_b) + survey.saving_in_swap(b, a, site_a)
+      if saving > most { (best, most) = (:swap(a, b), saving) }
     }
   }
 
@@ -40,9 +55,11 @@ fn most_promising(survey: Survey, problem: Problem, customers: [Customer]) -> Mo
 
 // Returns the layout after the move.
 fn made(move: Move, survey: Survey, problem: Problem, take layout: Layout) -> Layout {
-  :put(moving, point) = move
-  for hub, leader in survey.leaders {
-    if leader == survey.leaders[moving] { layout[hub] = problem.points[point] }
+  match move {
+    :put(moving, point) => for hub, leader in survey.leaders {
+      if leader == survey.leaders[moving] { layout[hub] = problem.points[point] }
+    }
+    :swap(a, b) => layout.swap(a, b)
   }
 
   layout

@@ -16,6 +16,8 @@ pub type Survey {
   standings: List<Standing>,
   // For each hub, the problem's own links to it.
   tethers: List<List<Tether>>,
+  // For each hub, the standings of the customers that have it on a list.
+  listers: List<List<Size>>,
   // Hubs that move as one have the same leader. Those are the undetermined ones in a chain.
   pub readonly leaders: List<Size>,
 }
@@ -54,10 +56,17 @@ pub fn Survey.new(problem: Problem, customers: [Customer], layout: Layout) -> Su
   }
 
   paying = customers.filter(customer => customer.weight > 0.0)
+  standings = paying.map(customer => standing_of(problem, layout, leaders, customer))
+  var listers = List.filled(problem.hub_count, List<Size>())
+  for i, standing in standings {
+    for leader in standing.listed else [] { listers[leader].push(i) }
+  }
+
   Survey {
     homes: Vectors.of(paying.map(customer => problem.points[customer.point]), problem.dimension()),
-    standings: paying.map(customer => standing_of(problem, layout, leaders, customer)),
+    standings,
     tethers,
+    listers,
     leaders,
   }
 }
@@ -101,6 +110,24 @@ pub fn Survey.savings_at(self, site: [F64]) -> List<F64> {
   List.filled_by(@leaders.size, hub => {
     for_any_hub + savings[@leaders[hub]] + @tethers[hub].sum(tether => tether.saving_at(site))
   })
+}
+
+// Returns what's saved at `hub` when it goes to `site`, which is where `other` was, and `other`
+// takes its place. That makes no difference to a link between the two, or to a customer that may
+// use both.
+pub fn Survey.saving_in_swap(self, hub: Size, other: Size, site: [F64]) -> F64 {
+  var saving = @tethers[hub].sum(tether => {
+    if tether.far_end == :hub(other) { 0.0 } else { tether.saving_at(site) }
+  })
+
+  for i in @listers[hub] {
+    standing = @standings[i]
+    if standing.listed is some(leaders) and leaders.has(other) { continue }
+    without_hub = if standing.hub == hub { standing.fallback } else { standing.length }
+    saving += standing.weight * (standing.length - min(distance(@homes.at(i), site), without_hub))
+  }
+
+  saving
 }
 
 fn Tether.saving_at(self, site: [F64]) -> F64 {

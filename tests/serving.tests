@@ -62,6 +62,21 @@ test "case 3: an existing depot keeps the customer that's nearer to it" {
   expect pull[0].is_near(0.6, 1e-15) and pull[1].is_near(0.8, 1e-15)
 }
 
+test "case 4: hubs swap places when one of them is tied to a plant" {
+  problem = Problem {
+    points: line([0.0, 1.0, 10.0, 12.0]),
+    hub_count: 2,
+    links: [Link { from: :hub(0), to: :point(0), weight: 2.0 }],
+    start: line([10.0, 1.0]),
+  }
+
+  customers = [Customer { point: 1 }, Customer { point: 2, weight: 3.0 }, Customer { point: 3 }]
+  found = served(problem, customers)
+  expect found.placement.totals[0] == 22.0 and found.placement.total == 3.0
+  expect found.placement.positions == [at(0.0), at(10.0)]
+  expect found.served_by == [some(:hub(0)), some(:hub(1)), some(:hub(1))]
+}
+
 test "case 5: a spare hub is undetermined, and a customer of weight 0 anchors nothing" {
   problem = Problem { points: line([0.0, 5.0, 4.0]), hub_count: 3, links: [] }
   idle = Customer { point: 2, weight: 0.0 }
@@ -138,6 +153,17 @@ test "a move that the limit leaves open fails, unless it's within the tolerance"
   // A move saves 18 of the 20.
   expect hubs.serve(two_roads(), customers, Options { ..options, tolerance: 0.89 }) fails Unsolved
   expect hubs.serve(two_roads(), customers, Options { ..options, tolerance: 0.91 }) succeeds
+}
+
+test "hubs swap places when a customer may use only the one that's far away" {
+  problem = Problem { points: line([0.0, 10.0]), hub_count: 2, links: [], start: line([0.0, 10.0]) }
+  found = served(problem, [
+    Customer { point: 0, weight: 5.0 },
+    Customer { point: 1, weight: 5.0 },
+    Customer { point: 0, choices: [:hub(1)] },
+  ])
+
+  expect found.placement.positions == [at(10.0), at(0.0)] and found.placement.total == 0.0
 }
 
 test "an undetermined hub takes along the hubs chained to it" {

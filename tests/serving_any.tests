@@ -63,6 +63,13 @@ pub fn best_saving(case: Case, layout: Layout) -> F64 {
 
       most = max(most, total - total_of(problem, customers, moved))
     }
+
+    for other in 0..hub {
+      if position is none or layout[other] is none { continue }
+      var swapped = copy layout
+      swapped.swap(hub, other)
+      most = max(most, total - total_of(problem, customers, swapped))
+    }
   }
 
   most
