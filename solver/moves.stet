@@ -1,5 +1,6 @@
 // Looks for a way out of a layout in which each hub is already at its best for its own customers.
 
+import ./chains
 import ./customers { Customer }
 import ./groups
 import ./precise { Cost }
@@ -24,8 +25,12 @@ pub fn improved(
   total = total_of(problem, customers, layout)
   goal = total - max(tolerance, least_share) * total
   survey = Survey.new(problem, customers, layout)
-  moved = made(try most_promising(survey, problem, customers, layout), survey, problem, layout)
-  if total_of(problem, customers, moved) < goal { moved } else { none }
+  if most_promising(survey, problem, customers, layout) is some(move) {
+    moved = made(move, survey, problem, layout)
+    if total_of(problem, customers, moved) < goal { return moved }
+  }
+
+  by_emptying_a_chain(survey, problem, customers, layout, goal)
 }
 
 fn most_promising(
@@ -51,6 +56,37 @@ fn most_promising(
   }
 
   best
+}
+
+// A chain that only its customers anchor becomes undetermined once they've all left, and its links
+// then cost nothing. The survey doesn't see that, so this tries each move that could empty one.
+fn by_emptying_a_chain(
+  survey: Survey,
+  problem: Problem,
+  customers: [Customer],
+  layout: Layout,
+  goal: F64,
+) -> Layout? {
+  loose = chains.loose_chains(problem, customers, layout)
+  if loose.is_empty() { return none }
+
+  for hub in 0..problem.hub_count {
+    puts = customers.map(customer => Move.put(hub, customer.point))
+    swaps = List.filled_by(hub, other => Move.swap(hub, other))
+    for move in puts + swaps {
+      if move is :swap(a, b) and (layout[a] is none or layout[b] is none) { continue }
+      moved = made(move, survey, problem, layout)
+
+      // A chain with no length has no cost to lose, but in a swap the other hub may still gain.
+      may_save = loose.any(chain => {
+        (chain.has_length or move is :swap(_, _)) and chain.loses_its_customers(problem, moved)
+      })
+
+      if may_save and total_of(problem, customers, moved) < goal { return moved }
+    }
+  }
+
+  none
 }
 
 // Returns the layout after the move.

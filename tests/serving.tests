@@ -179,6 +179,26 @@ test "an undetermined hub takes along the hubs chained to it" {
   expect found.placement.positions == [at(0.0), at(10.0), at(10.0)]
 }
 
+test "a move saves the links of a chain that it leaves with no customers" {
+  homes: List<List<F64>> = [[-3.0, 4.0], [-3.0, -4.0], [5.0, 4.0], [5.0, -4.0]]
+  depots: List<List<F64>> = [[-3.0, 9.25], [-3.0, -9.25], [5.0, 9.25], [5.0, -9.25]]
+  problem = Problem {
+    points: homes + depots,
+    hub_count: 2,
+    links: [Link { from: :hub(0), to: :hub(1), weight: 6.0 }],
+    start: [[0.0, 0.0], [2.0, 0.0]],
+  }
+
+  customers = List.filled_by(4, point => {
+    Customer { point, weight: 5.0, choices: [:hub(point / 2), :point(4 + point)] }
+  })
+
+  // A swap sends everyone to a depot for 5 more, and saves the 12 of the link. The chain can then
+  // go to one customer.
+  found = served(problem, customers).placement
+  expect found.totals[0] == 112.0 and found.totals.has(105.0) and found.total == 78.75
+}
+
 test "a customer of weight 0 that changes hubs doesn't use up the limit" {
   problem = Problem { ..two_villages(), start: line([5.0, 6.0]) }
   var customers = one_at_each(problem)

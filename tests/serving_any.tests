@@ -2,6 +2,7 @@
 
 import hubs { Customer, End, Link, Options, Problem, Service, Unsolved }
 import random
+import ../solver/moves
 import ./rules { expect_balanced, expect_taut }
 import ./service_rules { Layout, expect_fair, expect_from_start, linked, reached, total_of }
 
@@ -86,6 +87,16 @@ test "the search ends with no move that saves more than the tolerance" (seed: u3
   found = hubs.serve(case.problem, case.customers, Options { tolerance })
   expect_rules(case, found)
   expect best_saving(case, found.placement.positions) <= (tolerance + 1e-14) * found.placement.total
+}
+
+test "the best move is found from any layout, however narrowly it counts" (seed: u32, grid: Bool) {
+  case = any_case(seed, grid)
+  found = hubs.serve_best_effort(case.problem, case.customers, Options { max_rounds: 0 }).placement
+  share = if found.total == 0.0 { 0.0 } else { best_saving(case, found.positions) / found.total }
+  expect moves.improved(case.problem, case.customers, found.positions, share + 1e-12) is none
+  if share > 1e-12 {
+    expect moves.improved(case.problem, case.customers, found.positions, share - 1e-12) is not none
+  }
 }
 
 test "the pulls are those of the problem with a link for each customer" (seed: u32) {
