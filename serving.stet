@@ -37,6 +37,10 @@ pub fn serve_best_effort(
   alternate(problem, customers, options).service
 }
 
+// Hubs can take hundreds of rounds to creep to where one move would put them, so the search doesn't
+// always wait for them to settle. Looking for a move takes about as long as this many rounds.
+const rounds_between_looks = 5
+
 data Ending { service: Service, is_move_left: Bool }
 
 fn alternate(problem: Problem, customers: [Customer], options: Options) -> Ending
@@ -75,6 +79,8 @@ fn alternate(problem: Problem, customers: [Customer], options: Options) -> Endin
       }
     } else if is_final {
       panic("the customers were shared out for the layout that the hubs stayed in")
+    } else if (resharings + 1) % rounds_between_looks == 0 {
+      next = moves.improved(problem, customers, next, options.tolerance, :quick) else next
     }
 
     totals += placement.totals

@@ -14,6 +14,9 @@ type Move = put(Size, Int) | swap(Size, Size)
 // A smaller share of the total than this could be rounding, which would never end the search.
 const least_share = 4e-15
 
+// A quick look skips the rare moves that only pay by emptying a chain of hubs.
+pub type Effort = quick | thorough
+
 // Returns the layout after a move that saves more than the tolerance's share of the total, if there
 // is one. The survey only proposes a move, and the totals decide.
 pub fn improved(
@@ -21,6 +24,7 @@ pub fn improved(
   customers: [Customer],
   layout: Layout,
   tolerance: F64,
+  effort: Effort = :thorough,
 ) -> Layout? {
   total = total_of(problem, customers, layout)
   goal = total - max(tolerance, least_share) * total
@@ -30,6 +34,7 @@ pub fn improved(
     if total_of(problem, customers, moved) < goal { return moved }
   }
 
+  if effort is :quick { return none }
   by_emptying_a_chain(survey, problem, customers, layout, goal)
 }
 

@@ -1,6 +1,7 @@
 // Examples of serving customers. The numbered cases are the owner's.
 
 import hubs { Customer, End, Invalid, Link, Options, Problem, Service, Unsolved }
+import math
 import ./service_rules { Layout, expect_fair, expect_from_start }
 
 fn line(numbers: [F64]) -> List<List<F64>> { numbers.map(x => List.filled(1, x)) }
@@ -211,4 +212,23 @@ test "a customer of weight 0 that changes hubs doesn't use up the limit" {
 test "an outlier that comes first isn't refused" {
   problem = Problem { points: line([1e308, 0.0, 1.0, 2.0, 3.0]), hub_count: 1, links: [] }
   expect served(problem, one_at_each(problem)).placement.positions == [at(2.0)]
+}
+
+test "case 8: twenty hubs that start together end with a town each" {
+  set_time_limit(120s)
+  centers = List.filled_by(20, town => [100.0 * F64(town / 4), 100.0 * F64(town % 4)])
+  points = List.filled_by(2000, i => {
+    angle = math.tau * F64(i % 100) / 100.0
+    point: List<F64> = [centers[i / 100][0] + angle.cos(), centers[i / 100][1] + angle.sin()]
+    point
+  })
+
+  problem = Problem { points, hub_count: 20, links: [], start: List.filled(20, [0.0, 0.0]) }
+  found = served(problem, one_at_each(problem))
+  expect found.placement.total.is_near(2000.0, 1e-5)
+  for i, site in sites(found) {
+    expect found.served_by[i] == found.served_by[i - i % 100]
+    [x, y] = (site else panic("a hub serves it")) else panic("it's in the plane")
+    expect (x - centers[i / 100][0]).hypot(y - centers[i / 100][1]) <= 1e-6
+  }
 }
