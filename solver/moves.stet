@@ -4,7 +4,7 @@ import ./chains
 import ./customers { Customer }
 import ./groups
 import ./precise { Cost }
-import ./problem { Problem }
+import ./problem { Link, Problem }
 import ./sharing { Layout, links_of, position_of, share_out }
 import ./survey { Survey }
 
@@ -27,6 +27,33 @@ pub fn improved(
   effort: Effort = :thorough,
 ) -> Layout? {
   total = total_of(problem, customers, layout)
+  if total >= tiny_total {
+    return improved_on(total, problem, customers, layout, tolerance, effort)
+  }
+
+  // Savings this small would lose their digits, so they're worked out in a smaller unit of weight.
+  links = problem.links.map(link => Link { ..link, weight: magnified(link.weight) })
+  heavy_problem = Problem { ..problem, links }
+  heavy_customers =
+    customers.map(customer => Customer { ..customer, weight: magnified(customer.weight) })
+  heavy_total = total_of(heavy_problem, heavy_customers, layout)
+  improved_on(heavy_total, heavy_problem, heavy_customers, layout, tolerance, effort)
+}
+
+const tiny_total = (1.0).ldexp(-800)
+
+// A weight that overflows here has no length, and even the largest F64 makes any length cost more
+// than the whole total.
+fn magnified(weight: F64) -> F64 { min(weight.ldexp(600), F64.max_value()) }
+
+fn improved_on(
+  total: F64,
+  problem: Problem,
+  customers: [Customer],
+  layout: Layout,
+  tolerance: F64,
+  effort: Effort,
+) -> Layout? {
   goal = total - max(tolerance, least_share) * total
   survey = Survey.new(problem, customers, layout)
   if most_promising(survey, problem, customers, layout) is some(move) {

@@ -50,8 +50,9 @@ pub fn total_at(problem: Problem, found: Placement, layout: [List<F64>]) -> F64 
   costs.sum(((cost, power)) => cost.ldexp(power - top)).ldexp(top)
 }
 
-// The rules that hold however early the search was stopped.
-pub fn expect_honest(problem: Problem, found: Placement) {
+// The rules that hold however early the search was stopped. `pull_grain` is for weights so small
+// that a pull's coordinates have only a digit or two.
+pub fn expect_honest(problem: Problem, found: Placement, pull_grain: F64 = 0.0) {
   for step in 1..found.totals.size { expect found.totals[step] <= found.totals[step - 1] }
   expect found.totals.last() == found.total and 0.0 <= found.gap <= found.total
 
@@ -67,7 +68,8 @@ pub fn expect_honest(problem: Problem, found: Placement) {
   expect found.pulls.size == problem.links.size
   for index, link in problem.links {
     pull = found.pulls[index]
-    expect pull.size == problem.dimension() and norm(pull) <= link.weight * (1.0 + 1e-14)
+    expect pull.size == problem.dimension()
+    expect norm(pull) <= link.weight * (1.0 + 1e-14) + pull_grain
     if link.from == link.to or position_of(problem, found, link.from) is none {
       expect pull.all(x => x == 0.0)
     }

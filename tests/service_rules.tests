@@ -62,11 +62,11 @@ pub fn total_of(problem: Problem, customers: [Customer], layout: Layout) -> F64 
 }
 
 // The rules that hold however early the search was stopped.
-pub fn expect_fair(problem: Problem, customers: [Customer], found: Service) {
+pub fn expect_fair(problem: Problem, customers: [Customer], found: Service, pull_grain: F64 = 0.0) {
   expect found.served_by.size == customers.size
   whole = linked(problem, customers, found.served_by)
   layout = found.placement.positions
-  expect_honest(whole, found.placement)
+  expect_honest(whole, found.placement, pull_grain)
   expect layout.map(position => position is not none) == reached(whole, end => end is :point(_))
 
   for i, customer in customers {

@@ -1,0 +1,65 @@
+// Customers with numbers of very different sizes, and totals that rounding blurs.
+
+import hubs { Customer, Link, Options, Problem, Unsolved }
+import random
+import ./service_rules { expect_fair, expect_from_start }
+import ./serving_any { Case, any_case, best_saving }
+
+fn rescaled(case: Case, length: F64, weight: F64) -> Case {
+  problem = Problem {
+    points: case.problem.points.map(point => point.map(x => x * length)),
+    hub_count: case.problem.hub_count,
+    links: case.problem.links.map(link => Link { ..link, weight: link.weight * weight }),
+    start: case.problem.start.map(start => start.map(position => position.map(x => x * length))),
+  }
+
+  customers =
+    case.customers.map(customer => Customer { ..customer, weight: customer.weight * weight })
+  Case { problem, customers }
+}
+
+test "no move is left in any unit, even if the total rounds to 0" (seed: u32) {
+  (length, weight) = each((-990, 300), (990, -990), (-300, 1000), (-660, -660), (0, -1000))
+  case = any_case(seed, false)
+  scaled = rescaled(case, (1.0).ldexp(length), (1.0).ldexp(weight))
+  found = hubs.serve(scaled.problem, scaled.customers)
+  expect_fair(scaled.problem, scaled.customers, found)
+
+  layout = found.placement.positions.map(site => site.map(xs => xs.map(x => x.ldexp(-length))))
+  expect best_saving(case, layout)
+    <= 1e-9 * service_rules.total_of(case.problem, case.customers, layout)
+}
+
+test "an outlier doesn't keep the other customers from their nearest hubs" (seed: u32, grid: Bool) {
+  var case = any_case(seed, grid)
+  far = each(1e9, 1e16, 1e17, 1e40, 1e300)
+  outlier = case.problem.points.size
+  case.problem.points.push(List.filled(case.problem.dimension(), far))
+
+  // No hub can remove this one's cost by going to it.
+  case.problem.links.push(Link { from: :hub(0), to: :point(0), weight: 1.5 })
+  case.customers.push(Customer { point: outlier, choices: [:hub(0)] })
+  found = hubs.serve(case.problem, case.customers)
+  expect_fair(case.problem, case.customers, found)
+  expect_from_start(case.problem, case.customers, found)
+}
+
+test "numbers of any size give an honest answer or a refusal" (seed: u32, grid: Bool) {
+  var rng = random.new(seed), case = any_case(seed, grid)
+  sizes = [5e-324, 1e-321, 1e-300, 1e-150, 0.1, 1.0, 1e17, 1e150, 1e300, 2e307]
+  lengths = List.filled_by(2, _ => sizes[rng.below(sizes.size)])
+  weights = List.filled_by(2, _ => sizes[rng.below(sizes.size)])
+  for edit point in case.problem.points {
+    size = lengths[rng.below(2)]
+    for edit x in point { x = (x - 3.0) * size }
+  }
+
+  for edit link in case.problem.links { link.weight *= weights[rng.below(2)] }
+  for edit customer in case.customers { customer.weight *= weights[rng.below(2)] }
+  options = Options { max_rounds: if rng.below(2) == 0 { rng.below(5) } else { none } }
+  found = hubs.serve_best_effort(case.problem, case.customers, options) catch Unsolved.too_large {
+    return
+  }
+
+  expect_fair(case.problem, case.customers, found, pull_grain: 5e-324)
+}
