@@ -170,3 +170,11 @@ test "hubs leave a point together where neither would alone" {
   found = place(Problem { points, hub_count: 2, links, start: [points[0], points[0]] })
   expect found.positions.all(position => position == points[1])
 }
+
+test "a sharing is a repeat only if the total hasn't fallen since" {
+  var visits = Visits {}, other = square()
+  other.links[0].from = :hub(1)
+  expect visits.add(square(), 5.0) and visits.add(other, 5.0)
+  expect not visits.add(square(), each(5.0, 5.1))
+  expect visits.add(square(), 4.9)
+}

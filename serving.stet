@@ -74,7 +74,7 @@ fn alternate(problem: Problem, customers: [Customer], options: Options) -> Endin
     if has_links(linked, links_of(customers, served_by)) {
       moved = moves.improved(problem, customers, placement.positions, options.tolerance)
       next = (if is_at_limit { none } else { moved }) else {
-        placement.totals = leveled(totals + placement.totals, problem.hub_count)
+        placement.totals = falling(totals + placement.totals, problem.hub_count)
         return Ending { service: Service { served_by, placement }, is_move_left: moved is not none }
       }
     } else if is_final {
@@ -117,19 +117,22 @@ fn Visits.add(edit self, linked: Problem, total: F64) -> Bool {
 }
 
 // Each group's total is rounded by itself, so a customer that changes groups and saves next to
-// nothing can raise their sum in its last digits. This takes that rounding out of the earlier
-// totals.
-fn leveled(take totals: List<F64>, hub_count: Size) -> List<F64> {
-  for step in reverse 1..totals.size {
-    if totals[step] <= totals[step - 1] { continue }
-    if not totals[step] <= most_by_rounding(totals[step - 1], hub_count) {
-      panic("sharing the customers out again raised the total")
+// nothing can raise their sum in its last digits. This leaves such steps out. If the whole search
+// saved no more than that, the first total is rounded up to the last.
+fn falling(totals: [F64], hub_count: Size) -> List<F64> {
+  (first, last) = (totals[0], totals[totals.size - 1])
+  var kept: List<F64> = [if last <= first { first } else { last }]
+  if not last <= most_by_rounding(first, hub_count) { panic("the search raised the total") }
+  for step in 1..totals.size {
+    total = totals[step]
+    if not total <= most_by_rounding(totals[step - 1], hub_count) {
+      panic("a step raised the total")
     }
 
-    totals[step - 1] = totals[step]
+    if last <= total <= kept[kept.size - 1] { kept.push(total) }
   }
 
-  totals
+  kept
 }
 
 fn most_by_rounding(total: F64, hub_count: Size) -> F64 {

@@ -63,3 +63,32 @@ test "numbers of any size give an honest answer or a refusal" (seed: u32, grid: 
 
   expect_fair(case.problem, case.customers, found, pull_grain: 5e-324)
 }
+
+fn on_a_line(homes: [F64], start: [F64]) -> Case {
+  points = homes.map(x => List.filled(1, x))
+  Case {
+    problem: Problem { points, hub_count: 2, links: [], start: start.map(x => List.filled(1, x)) },
+    customers: List.filled_by(points.size, point => Customer { point }),
+  }
+}
+
+test "a step that only rounding makes costlier is left out of the totals" {
+  Case { problem, customers } = on_a_line([2.5, 0.1, 1.3, 0.7], [0.4, 2.1])
+  totals = hubs.serve(problem, customers).placement.totals
+  expect totals == [1.7999999999999998, 1.7999999999999998, 1.2]
+}
+
+// The start's total comes to 3.0999999999999996 with its own sharing, and the answer's to 3.1.
+test "an answer that ties with the start isn't given a higher total" {
+  Case { problem, customers } = on_a_line([3.9, 3.3, 2.3, 0.3, 2.8], [1.6, 3.3])
+  found = hubs.serve(problem, customers)
+  expect_fair(problem, customers, found)
+  expect found.placement.totals.all(total => total == 3.1)
+}
+
+test "the totals never rise when ties are rounded" (seed: u32) {
+  Case { problem, customers } = rescaled(any_case(seed, true), 0.1, each(1.0, 0.3))
+  found = hubs.serve(problem, customers)
+  expect_fair(problem, customers, found)
+  expect_from_start(problem, customers, found)
+}
