@@ -79,6 +79,8 @@ pub fn place(problem: Problem, options: Options = Options {}) -> Placement
     not found.gap <= options.tolerance * found.total
   }
 
+  claim never fails Unsolved.move_left
+
   placement = place_best_effort(problem, options)
   if not placement.gap <= options.tolerance * placement.total { fail Unsolved.gap_too_wide }
   placement
@@ -92,6 +94,7 @@ pub fn place_best_effort(problem: Problem, options: Options = Options {}) -> Pla
   claim if succeeds { has_anchored_positions(problem, result) }
   claim if succeeds { has_true_totals(problem, result) and never_rises(result) }
   claim never fails Unsolved.gap_too_wide
+  claim never fails Unsolved.move_left
   claim before search(_, _, max_rounds) { max_rounds == options.max_rounds }
 
   solve(problem, options, :move)
@@ -106,6 +109,7 @@ fn solve(problem: Problem, options: Options, motion: Motion) -> Placement fails 
   claim if succeeds { has_anchored_positions(problem, result) }
   claim if succeeds { has_true_totals(problem, result) and never_rises(result) }
   claim never fails Unsolved.gap_too_wide
+  claim never fails Unsolved.move_left
   claim before search(_, _, max_rounds) { max_rounds == options.max_rounds }
 
   problems.check(problem)

@@ -20,6 +20,36 @@ pub data Service {
 // with :move_left if max_rounds ended the search before such a move.
 pub fn serve(problem: Problem, customers: [Customer], options: Options = Options {}) -> Service
     fails Invalid | Unsolved {
+  claim (fails Invalid) == not can_be_served(problem, customers, options)
+  claim if fails Invalid(reason) {
+    is_true_reason(problem, options, reason) or clients.has_fault(problem, customers, reason)
+  }
+
+  claim if succeeds { is_true_service(problem, customers, result) }
+  claim if succeeds { begins_at_start(problem, customers, result.placement) }
+  claim if succeeds {
+    result.placement.gap <= options.tolerance * result.placement.total
+  }
+
+  claim if succeeds {
+    moves.improved(problem, customers, result.placement.positions, options.tolerance) is none
+  }
+
+  claim if succeeds {
+    identical(result, serve_best_effort(problem, customers, options))
+  }
+
+  claim if fails Unsolved.gap_too_wide {
+    found = serve_best_effort(problem, customers, options).placement
+    not found.gap <= options.tolerance * found.total
+  }
+
+  claim if fails Unsolved.move_left {
+    found = serve_best_effort(problem, customers, options).placement
+    options.max_rounds is not none
+      and moves.improved(problem, customers, found.positions, options.tolerance) is not none
+  }
+
   ending = alternate(problem, customers, options)
   placement = ending.service.placement
   if not placement.gap <= options.tolerance * placement.total { fail Unsolved.gap_too_wide }
@@ -34,6 +64,16 @@ pub fn serve_best_effort(
   customers: [Customer],
   options: Options = Options {},
 ) -> Service fails Invalid | Unsolved {
+  claim (fails Invalid) == not can_be_served(problem, customers, options)
+  claim if fails Invalid(reason) {
+    is_true_reason(problem, options, reason) or clients.has_fault(problem, customers, reason)
+  }
+
+  claim if succeeds { is_true_service(problem, customers, result) }
+  claim if succeeds { begins_at_start(problem, customers, result.placement) }
+  claim never fails Unsolved.gap_too_wide
+  claim never fails Unsolved.move_left
+
   alternate(problem, customers, options).service
 }
 
@@ -45,6 +85,30 @@ data Ending { service: Service, is_move_left: Bool }
 
 fn alternate(problem: Problem, customers: [Customer], options: Options) -> Ending
     fails Invalid | Unsolved {
+  claim (fails Invalid) == not can_be_served(problem, customers, options)
+  claim if fails Invalid(reason) {
+    is_true_reason(problem, options, reason) or clients.has_fault(problem, customers, reason)
+  }
+
+  claim if succeeds { is_true_service(problem, customers, result.service) }
+  claim if succeeds {
+    begins_at_start(problem, customers, result.service.placement)
+  }
+
+  claim never fails Unsolved.gap_too_wide
+  claim never fails Unsolved.move_left
+  claim if succeeds {
+    positions = result.service.placement.positions
+    result.is_move_left
+      == (moves.improved(problem, customers, positions, options.tolerance) is not none)
+  }
+
+  claim if succeeds and result.is_move_left { options.max_rounds is not none }
+  claim before solve(_, given, _) { identical(given, options) }
+  claim if options.max_rounds is some(limit) {
+    starting_at.calls.size <= if problem.start is none { max(limit, 1) } else { limit }
+  }
+
   problems.check(problem)
   if not 0.0 <= options.tolerance <= 1.0 { fail Invalid.tolerance }
   clients.check(problem, customers)
@@ -55,9 +119,24 @@ fn alternate(problem: Problem, customers: [Customer], options: Options) -> Endin
   }
 
   var linked = with_links(problem, links_of(customers, share_out(problem, customers, first_layout)))
+  spec first_linked = linked
   var totals = List<F64>(), visits = Visits {}, resharings = 0
   loop {
-    var placement = place_best_effort(linked, options)
+    invariant extends(linked, problem, customers.size)
+    invariant starting_at.calls.size == resharings and (resharings == 0) == totals.is_empty()
+    invariant if options.max_rounds is some(limit) {
+      resharings <= if problem.start is none { max(limit, 1) } else { limit }
+    }
+
+    invariant if resharings == 0 {
+      identical(linked, first_linked)
+    } else {
+      linked.start is not none
+    }
+
+    invariant if resharings > 0 { is_first_total(totals[0], problem, customers) }
+
+    var placement = placed(linked, options, :move)
     var served_by = share_out(problem, customers, placement.positions)
     is_at_limit = options.max_rounds is some(limit) and resharings >= limit
     is_repeat = not visits.add(linked, placement.total)
@@ -66,7 +145,7 @@ fn alternate(problem: Problem, customers: [Customer], options: Options) -> Endin
     // Without a start, the first sharing is only a guess, and there's nowhere for them to stay.
     is_final = (is_at_limit or is_repeat) and linked.start is not none
     if is_final and not has_links(linked, links_of(customers, served_by)) {
-      placement = solve(linked, options, :stay)
+      placement = placed(linked, options, :stay)
       served_by = share_out(problem, customers, placement.positions)
     }
 
@@ -86,6 +165,12 @@ fn alternate(problem: Problem, customers: [Customer], options: Options) -> Endin
     totals += placement.totals
     linked = starting_at(problem, customers, next)
     resharings += 1
+  }
+}
+
+fn placed(linked: Problem, options: Options, motion: Motion) -> Placement fails Unsolved {
+  solve(linked, options, motion) catch Invalid(_) {
+    panic("the problem and its customers were checked")
   }
 }
 
@@ -120,10 +205,21 @@ fn Visits.add(edit self, linked: Problem, total: F64) -> Bool {
 // nothing can raise their sum in its last digits. This leaves such steps out. If the whole search
 // saved no more than that, the first total is rounded up to the last.
 fn falling(totals: [F64], hub_count: Size) -> List<F64> {
+  spec end = totals[totals.size - 1]
+  claim result.size > 0 and identical(result[result.size - 1], end) and end <= result[0]
+  claim every step in 1..result.size { result[step] <= result[step - 1] }
+  claim identical(result[0], totals[0])
+    or (identical(result[0], end) and end <= most_by_rounding(totals[0], hub_count))
+
   (first, last) = (totals[0], totals[totals.size - 1])
   var kept: List<F64> = [if last <= first { first } else { last }]
   if not last <= most_by_rounding(first, hub_count) { panic("the search raised the total") }
   for step in 1..totals.size {
+    invariant kept.size > 0 and last <= kept[kept.size - 1]
+    invariant identical(kept[0], if last <= first { first } else { last }) and last <= kept[0]
+    invariant every at in 1..kept.size { kept[at] <= kept[at - 1] }
+    invariant if step == totals.size { identical(kept[kept.size - 1], last) }
+
     total = totals[step]
     if not total <= most_by_rounding(totals[step - 1], hub_count) {
       panic("a step raised the total")
@@ -137,4 +233,73 @@ fn falling(totals: [F64], hub_count: Size) -> List<F64> {
 
 fn most_by_rounding(total: F64, hub_count: Size) -> F64 {
   total * (1.0 + 1e-14) + 1e-323 * F64(hub_count + 1)
+}
+
+spec fn can_be_served(problem: Problem, customers: [Customer], options: Options) -> Bool {
+  is_sound(problem, options) and clients.make_sense(problem, customers)
+}
+
+// Customers are at their nearest choices, and the placement is true to that sharing.
+spec fn is_true_service(problem: Problem, customers: [Customer], service: Service) -> Bool {
+  placement = service.placement
+  is_anchored = placement.positions.map(position => position is not none)
+  layout = placement.positions.map(position => position else [])
+  sharing.are_nearest(service.served_by, problem, customers, placement.positions)
+    and never_rises(placement)
+    and any linked: Problem {
+      is_linked(linked, problem, customers, service.served_by)
+        and groups.marks_chains(linked, is_anchored)
+        and sums.is_total(placement.total, linked, is_anchored, layout)
+    }
+}
+
+// The first of the totals is the start's, unless the last is above that by rounding.
+spec fn begins_at_start(problem: Problem, customers: [Customer], placement: Placement) -> Bool {
+  given = placement.totals.first() else return false
+  any first: F64 {
+    is_first_total(first, problem, customers)
+      and (identical(given, first)
+        or (identical(given, placement.total)
+          and given <= most_by_rounding(first, problem.hub_count)))
+  }
+}
+
+// If there's a start, this is its total with each customer at its nearest choice.
+spec fn is_first_total(total: F64, problem: Problem, customers: [Customer]) -> Bool {
+  start = problem.start else return true
+  any served_by: List<End?> {
+    any linked: Problem {
+      any is_anchored: List<Bool> {
+        sharing.are_nearest(served_by, problem, customers, start.map(position => some(position)))
+          and is_linked(linked, problem, customers, served_by)
+          and groups.marks_chains(linked, is_anchored)
+          and sums.is_total(total, linked, is_anchored, start)
+      }
+    }
+  }
+}
+
+// After its own links, the problem has one for each customer. If that has a weight, then the
+// customer is served, and the link leads from what serves it to its point.
+spec fn is_linked(
+  linked: Problem,
+  problem: Problem,
+  customers: [Customer],
+  served_by: [End?],
+) -> Bool {
+  extends(linked, problem, customers.size)
+    and served_by.size == customers.size
+    and every i, customer in customers {
+      link = linked.links[problem.links.size + i]
+      link.weight == customer.weight
+        and link.to == :point(customer.point)
+        and (customer.weight == 0.0 or served_by[i] == link.from)
+    }
+}
+
+spec fn extends(linked: Problem, problem: Problem, added: Int) -> Bool {
+  identical(linked.points, problem.points)
+    and linked.hub_count == problem.hub_count
+    and linked.links.size == problem.links.size + added
+    and every index, link in problem.links { identical(linked.links.get(index), some(link)) }
 }

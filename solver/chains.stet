@@ -2,7 +2,7 @@
 
 import ./customers { Customer }
 import ./groups
-import ./problem { Problem }
+import ./problem { Problem, makes_sense }
 import ./sharing { Layout, nearest }
 
 pub type Chain {
@@ -14,6 +14,8 @@ pub type Chain {
 
 // Returns the chains of that kind that have customers in `layout`.
 pub fn loose_chains(problem: Problem, customers: [Customer], layout: Layout) -> List<Chain> {
+  proved require makes_sense(problem)
+
   first_hubs = groups.first_linked_hubs(problem)
   is_anchored = groups.anchored_hubs(problem)
   var chains = List.filled(problem.hub_count, Chain {})

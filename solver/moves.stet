@@ -4,7 +4,7 @@ import ./chains
 import ./customers { Customer }
 import ./groups
 import ./precise { Cost }
-import ./problem { Link, Problem }
+import ./problem { Link, Problem, makes_sense, recheck }
 import ./sharing { Layout, links_of, position_of, share_out }
 import ./survey { Survey }
 
@@ -54,6 +54,7 @@ fn improved_on(
   tolerance: F64,
   effort: Effort,
 ) -> Layout? {
+  recheck(problem)
   goal = total - max(tolerance, least_share) * total
   survey = Survey.new(problem, customers, layout)
   if most_promising(survey, problem, customers, layout) is some(move) {
@@ -99,6 +100,8 @@ fn by_emptying_a_chain(
   layout: Layout,
   goal: F64,
 ) -> Layout? {
+  proved require makes_sense(problem)
+
   loose = chains.loose_chains(problem, customers, layout)
   if loose.is_empty() { return none }
 
@@ -136,7 +139,9 @@ fn made(move: Move, survey: Survey, problem: Problem, take layout: Layout) -> La
 // Returns the total with each customer at its nearest choice. It isn't finite if it's too large.
 fn total_of(problem: Problem, customers: [Customer], layout: Layout) -> F64 {
   links = problem.links + links_of(customers, share_out(problem, customers, layout))
-  is_anchored = groups.anchored_hubs(Problem { ..problem, links })
+  linked = Problem { ..problem, links }
+  recheck(linked)
+  is_anchored = groups.anchored_hubs(linked)
   var total = Cost.new()
   for link in links {
     if link.weight == 0.0 or (link.from is :hub(hub) and not is_anchored[hub]) { continue }

@@ -84,6 +84,13 @@ pub fn check(problem: Problem) fails Invalid {
   }
 }
 
+// This is for a problem that the package has built from one that passed the check.
+pub fn recheck(problem: Problem) {
+  claim makes_sense(problem)
+
+  check(problem) catch _ { panic("a problem that's built from a sound one is sound") }
+}
+
 pub fn has_end(problem: Problem, end: End) -> Bool {
   match end {
     :hub(hub) => 0 <= hub < problem.hub_count

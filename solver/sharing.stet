@@ -16,11 +16,17 @@ pub fn share_out(problem: Problem, customers: [Customer], layout: Layout) -> Lis
 
 // Returns the customer's nearest choice, and the first listed if several are equally near.
 pub fn nearest(problem: Problem, layout: Layout, customer: Customer) -> End? {
-  claim is_nearest(result, problem, customer, layout)
+  claim is_nearest_of(result, customer.spec_choices(problem), problem, customer, layout)
 
   home = problem.points[customer.point]
+  choices = customer.all_choices(problem)
   var best: End? = none, least = (0, 0.0)
-  for choice in customer.all_choices(problem) {
+  for done, choice in choices {
+    invariant is_nearest_of(best, choices[..done], problem, customer, layout)
+    invariant if best is some(chosen) {
+      identical(reach(problem, layout, customer, chosen), some(least))
+    }
+
     position = position_of(problem, layout, choice) else continue
     far = remoteness(home, position)
     if best is none or far < least { (best, least) = (choice, far) }
@@ -65,14 +71,20 @@ pub spec fn are_nearest(
   customers: [Customer],
   layout: Layout,
 ) -> Bool {
-  served_by.size == customers.size
-    and every i, customer in customers { is_nearest(served_by[i], problem, customer, layout) }
+  served_by.size == customers.size and every i, customer in customers {
+    is_nearest_of(served_by[i], customer.spec_choices(problem), problem, customer, layout)
+  }
 }
 
 // The server is a choice with a position, none is nearer, and none before it is as near. There's no
 // server only if no choice has a position.
-spec fn is_nearest(server: End?, problem: Problem, customer: Customer, layout: Layout) -> Bool {
-  choices = customer.spec_choices(problem)
+spec fn is_nearest_of(
+  server: End?,
+  choices: [End],
+  problem: Problem,
+  customer: Customer,
+  layout: Layout,
+) -> Bool {
   chosen = server
     else return every choice in choices { reach(problem, layout, customer, choice) is none }
   least = reach(problem, layout, customer, chosen) else return false

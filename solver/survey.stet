@@ -6,7 +6,7 @@
 import ./customers { Customer }
 import ./groups
 import ./precise
-import ./problem { End, Problem }
+import ./problem { End, Problem, makes_sense }
 import ./sharing { Layout, nearest, position_of }
 import ./vectors { Vectors }
 
@@ -38,6 +38,8 @@ data Tether { far_end: End, far_position: List<F64>, weight: F64, length: F64 }
 
 // A hub has to have a position in `layout` if one that it's linked to has.
 pub fn Survey.new(problem: Problem, customers: [Customer], layout: Layout) -> Survey {
+  proved require makes_sense(problem)
+
   var leaders = groups.first_linked_hubs(problem)
   for hub, position in layout {
     if position is not none { leaders[hub] = hub }
