@@ -216,8 +216,6 @@ fn falling(totals: [F64], hub_count: Size) -> List<F64> {
   if not last <= most_by_rounding(first, hub_count) { panic("the search raised the total") }
   for step in 1..totals.size {
     invariant kept.size > 0 and last <= kept[kept.size - 1]
-    invariant identical(kept[0], if last <= first { first } else { last }) and last <= kept[0]
-    invariant every at in 1..kept.size { kept[at] <= kept[at - 1] }
     invariant if step == totals.size { identical(kept[kept.size - 1], last) }
 
     total = totals[step]

@@ -22,6 +22,7 @@ pub fn nearest(problem: Problem, layout: Layout, customer: Customer) -> End? {
   choices = customer.all_choices(problem)
   var best: End? = none, least = (0, 0.0)
   for done, choice in choices {
+    // The rule holds of the choices so far, and `least` is how far the best of them is.
     invariant is_nearest_of(best, choices[..done], problem, customer, layout)
     invariant if best is some(chosen) {
       identical(reach(problem, layout, customer, chosen), some(least))
