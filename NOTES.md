@@ -2,6 +2,7 @@
 
 ## Open questions
 - The ticket doesn't say what a move saves if it leaves a chain of hubs with no customers and no link to a fixed point. Here that chain becomes undetermined, so its links drop out of the total, and that counts as part of the saving.
+- The ticket wants the first total to be the start's, the last to be the answer's, and no rise. Two sharings of the same cost can round differently, as 3.0999999999999996 and 3.1 do. If the answer's total rounds above the start's, the first total is here rounded up to it, by at most 1e-14 of it. Returning the start instead could leave a lone hub off its point.
 
 ## Rules that always hold
 1. No accepted step raises the total, so the answer is never worse than the layout that I started with.
@@ -41,11 +42,12 @@ On placing hubs:
 - A total under about 1e-313, or lengths that are all that small, have too few digits for the default tolerance, so `place` fails with `:gap_too_wide`. It can succeed if that's only one group beside a much larger one. A pull that small has few digits too.
 - A total under about 2.5e-324 is given as 0, and so is its gap. The search still goes on to the best layout, but `place` can't tell if `max_rounds` stopped it short.
 
-On serving customers:
-- The placement is for the problem with one more link for each customer, in order, from what serves it to its point. Every rule above holds of that problem.
-- Each customer is served wholly by its nearest choice that has a position, and by the first listed if several are equally near.
-- A customer of weight 0 anchors nothing and has no pull. It's unserved if none of its choices has a position. Every other customer is served.
-- When the search ends, no move saves more than the tolerance's share of the total. A move puts one hub on a customer's point, or swaps two hubs that have positions, and then customers go to their nearest choices. An undetermined hub takes along the hubs chained to it.
-- With a `start`, the first total is that of the start with each customer at its nearest choice.
-- `max_rounds` applies to each placing of the hubs, and also caps how often customers are shared out again. The strict call fails if that leaves a move open.
-- A customer is refused if its point or a choice doesn't exist, if its weight is negative or not finite, or if it has no choices.
+On serving customers, where every rule above holds of the problem with a link for each customer:
+- A customer of weight 0 anchors nothing and has no pull, but a hub may be put on its point.
+- An undetermined hub can be put on a customer's point, and takes along the hubs chained to it. It isn't swapped.
+- A move has to save over 4e-15 of the total, even if the tolerance is smaller. An outlier that makes the total huge can so leave nearer hubs in a poor layout, though their customers are still at their nearest choices.
+- Two choices are equally near if their distances round to the same F64.
+- A move counts as sharing the customers out again. When `max_rounds` allows no more of that, the last placing is dropped if it would bring a customer nearer to another choice. The gap and the pulls are then still that placing's, so the pulls may not follow their links. The same happens if rounding brings the search back to a sharing with no saving.
+- If the gap is too wide and a move is left too, the failure is `:gap_too_wide`.
+- Without a `start`, the first sharing comes from putting each hub in turn on the costliest customer that may use it. The first total and `:too_large` go by that sharing.
+- A step that rounding makes costlier than an earlier one, or cheaper than the last, is left out of `totals`.

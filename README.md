@@ -1,5 +1,5 @@
 # hubs
-A Stet package that places one or several linked hubs so that the total weighted straight-line distance to fixed points, and among the hubs, is least. It works in any dimension. With one hub that's the geometric median, a good depot site and an average that resists outliers.
+A Stet package that places one or several linked hubs so that the total weighted straight-line distance to fixed points, and among the hubs, is least. It works in any dimension. With one hub that's the geometric median, a good depot site and an average that resists outliers. It can also choose which hub serves each customer.
 
 Add it with `stet add PATH/TO/THIS/FOLDER geo/hubs`.
 
@@ -33,6 +33,8 @@ demo/main.stet is a longer example. Build it with `stet build demo/main.stet -o 
 |-|-|
 | `place(problem, options)` | Returns a `Placement` whose gap is within the tolerance, or fails with `:gap_too_wide`. |
 | `place_best_effort(problem, options)` | Returns what the same search found, however wide the gap is. |
+| `serve(problem, customers, options)` | Places the hubs and shares out the customers together, and returns a `Service`. It fails with `:gap_too_wide`, or with `:move_left` if `max_rounds` left a move open. |
+| `serve_best_effort(problem, customers, options)` | Returns what the same search found. Customers are still at their nearest choices, and the gap is still true. |
 | `median(points, weights)` | Returns a lone hub's position, or none if no point has weight. `weights` is optional. |
 | `lone_hub(points, weights)` | Returns that `Problem`, for when you want the pulls and the gap too. |
 
@@ -46,8 +48,59 @@ A `Problem` may have a `start`, a position for each hub, and the answer is never
 | `gap` | The most that any other layout could save. It allows for rounding. |
 | `totals` | The total at the start and after each accepted step. |
 
+When several places tie, as between two points of equal weight, a hub gets one of them. The order of the points may decide which.
+
+## Choosing which hub serves each customer
+```stet
+import geo/hubs { Customer, Problem }
+
+fn main() {
+  // Two new depots for six shops. The first shop may also use an old depot, at point 0.
+  points: List<List<F64>> =
+    [[0.0, 0.0], [3.0, 4.0], [20.0, 0.0], [20.0, 5.0], [24.0, 3.0], [0.0, 40.0], [0.0, 42.0]]
+
+  service = hubs.serve(Problem { points, hub_count: 2, links: [] }, [
+    Customer { point: 1, choices: [:point(0), :hub(0), :hub(1)] },
+    Customer { point: 2, weight: 3.0 },
+    Customer { point: 3 },
+    Customer { point: 4 },
+    Customer { point: 5, weight: 2.0 },
+    Customer { point: 6 },
+  ])
+
+  // [point(0), hub(0), hub(0), hub(0), hub(1), hub(1)], from [[20, 0], [0, 40]], for 17
+  Console.print("{service.served_by.filter_map(server => server)}")
+  Console.print("{service.placement.positions.filter_map(position => position)}")
+  Console.print("{service.placement.total}")
+}
+```
+A `Customer` is at one of the problem's points, and costs its `weight` (1 by default) times its distance from what serves it. Its `choices` are the hubs and points that may serve it, which by default are all the hubs, in order. The problem's own links count as they do in `place`.
+
+| A `Service` has | Which is |
+|-|-|
+| `served_by` | Each customer's nearest choice, and the first listed if several are equally near. An undetermined hub serves nobody, so it's none for a customer of weight 0 whose choices are all undetermined. |
+| `placement` | The `Placement` of the problem with one link added for each customer, in order after its own links, from what serves it to its point. |
+
+**Another sharing of the customers may cost less than the total minus the gap.** The gap only bounds what can be saved while customers keep what serves them. What the search does rule out is a layout that's easy to better. When `serve` returns, neither putting one hub on a customer's point nor swapping two hubs saves more than the tolerance's share of the total, with customers then going to their nearest choices. A different `start` may end with a lower total.
+
+`max_rounds` applies to each placing of the hubs, and also caps how often customers are shared out again. Thousands of customers can take a few hundred sharings.
+
+These times are for one core, with customers scattered at random in the plane. test/five_thousand_customers.stet measures those with 5,000 customers and 20 hubs. The time grows with about the square of the number of customers.
+
+| Customers | Hubs | | Time |
+|-:|-:|-|-:|
+| 300 | 3 | | 0.03 s |
+| 5,000 | 20 | | 1 s |
+| 5,000 | 20 | Each customer lists a depot and half of the hubs | 3 s |
+| 5,000 | 20 | All the hubs start in one corner | 5 s |
+| 5,000 | 20 | The hubs are linked in a ring, and the customers are along a road | 8 s |
+| 5,000 | 100 | | 3 s |
+| 20,000 | 20 | | 30 s |
+
 ## How it works
 Each round moves all the hubs to the averages of their neighbors, weighted by weight over distance (Weiszfeld's method). Lengths are softened by a shrinking amount, so that hubs can leave a point or each other, and a landing step puts them exactly there when they belong there. A Newton correction for taut links speeds the averaging up. The gap is worked out from the pulls, by code that trusts nothing about the search.
+
+With customers, it places the hubs and sends each customer to its nearest choice, in turn. Every few turns, and whenever nothing changes, it prices every move and makes the best one.
 
 As a guide, one core places a lone hub among a million points in 4 s, a tree or chain of 10,000 hubs in under 1 s, and a 100 by 100 grid of hubs in 6 s, all in the plane. If every hub is linked to most others, the time grows with the cube of their number, and 300 take 2 s. It grows as fast if each hub is linked to just a few others that are picked at random: 2,000 such hubs take 20 s, and 4,000 take over 2 minutes. An outlier adds a round or so for each factor of 10 in its distance, so one at 1e300 makes a search about 20 times slower.
 
@@ -58,11 +111,19 @@ These are about the calls that return. It isn't proved that a call ends, or that
 - `total` is the total of the positions that you get, and if you gave a `start`, the first of `totals` is the total of that. Each link counts once, with your weight and your points, however the hubs fall into groups. The claim shares the code's arithmetic for one distance and for a sum, whose accuracy is only tested.
 - Each group's search is given your `max_rounds`, and takes no more rounds than that. That it doesn't give up sooner is only tested.
 - `place` returns the placement that `place_best_effort` does, and fails with `:gap_too_wide` only if that one's gap isn't within the tolerance. When `median` succeeds, it returns the hub that `place` finds for `lone_hub`, which links it to each of your points by that point's weight.
+- `serve` and `serve_best_effort` fail with `Invalid` exactly when `place` would, or a customer has a missing point or choice, a bad weight or no choices. The reason names a fault that's really there.
+- What serves a customer is one of its choices and has a position. No other choice is nearer, and none that's listed before it is as near. A customer is unserved only if none of its choices has a position. The claim shares the code's arithmetic for one distance.
+- Their `total` is the total of the positions and the service that you get, and a hub has no position exactly when no chain of links and customers with a weight joins it to a fixed point. The same arithmetic is shared as for `place`.
+- Each placing is given your options, and customers are shared out again at most `max_rounds` times, or once if that's 0 and there's no `start`.
+- `serve` returns what `serve_best_effort` does. It fails with `:gap_too_wide` only if that one's gap isn't within the tolerance, and with `:move_left` only if you gave `max_rounds` and the search for a move finds one.
 
 ## What's checked on every call
 It's proved that these checks can't be skipped.
 - `totals` never rises and ends with `total`, so the answer is never worse than your `start`. A step that would raise its group's total is refused. The sum of the groups' totals is checked again at the end, and a rise there would be a panic.
-- `place` returns only if `gap` is within the tolerance.
+- `place` and `serve` return only if `gap` is within the tolerance.
+- With customers too, `totals` never rises and ends with `total`. If you gave a `start`, it begins with the total of that, with each customer at its nearest choice. If the answer all but ties with your start and its total rounds higher, the first of `totals` is rounded up to it. A rise of over 1e-14 of the total, beyond underflow, would be a panic.
+- Every customer that has a weight is served.
+- `serve` returns only if the search for a move finds none. That it finds every move is only tested.
 
 ## How the gap is checked
 That no layout has a total under `total - gap` is **not proved**, since it rests on rounding that the prover can't follow. It's tested in two ways, with no tolerance in either.
@@ -73,5 +134,7 @@ That no layout has a total under `total - gap` is **not proved**, since it rests
 - That the search reaches the tolerance. The tests use problems built around a known answer, and stop the search after any round.
 - That a lone hub ends exactly on a point whose weight outweighs the pull of the rest by 1e-12 of their weight or more, however close the other points are and in any unit, and that linked hubs land exactly when a link has strength to spare.
 - That no pull exceeds its link's weight by more than rounding, that the pulls cancel at each hub, and that they follow their links. No claim on a `Placement` says anything about its pulls. NOTES.md lists the cases in which they can be off.
+- That no move is left when `serve` returns. The tests try every move on small generated problems, with a model of their own.
+- That the gap and the pulls of a `Service` are those of its sharing.
 - That groups of hubs get the same answers together as they would apart.
 - That outliers up to 1e308, extreme units and arbitrary numbers give an honest answer or a refusal, and no panic.

@@ -23,6 +23,8 @@ pub data Options {
   // The gap to reach, as a share of the total. Rounding keeps the gap above about 1e-14 of it.
   tolerance: F64 = 1e-9,
   // The most rounds of averaging for each group of linked hubs. The search ends without one too.
+  // With customers, it's for each placing of the hubs, and also caps how often they're shared out
+  // again.
   max_rounds: Size? = none,
 }
 
