@@ -85,7 +85,7 @@ A `Customer` is at one of the problem's points, and costs its `weight` (1 by def
 
 `max_rounds` applies to each placing of the hubs, and also caps how often customers are shared out again. Thousands of customers can take a few hundred sharings.
 
-These times are for one core, with customers scattered at random in the plane. test/five_thousand_customers.stet measures those with 5,000 customers and 20 hubs. The time grows with about the square of the number of customers.
+These times are for one core, with customers scattered at random in the plane. test/five_thousand_customers.stet measures those with 5,000 customers and 20 hubs. The time grows at least with the square of the number of customers.
 
 | Customers | Hubs | | Time |
 |-:|-:|-|-:|
