@@ -1,8 +1,7 @@
 # Notes
 
 ## Open questions
-- The ticket doesn't say what a move saves if it leaves a chain of hubs with no customers and no link to a fixed point. Here that chain becomes undetermined, so its links drop out of the total, and that counts as part of the saving.
-- The ticket wants the first total to be the start's, the last to be the answer's, and no rise. Two sharings of the same cost can round differently, as 3.0999999999999996 and 3.1 do. If the answer's total rounds above the start's, the first total is here rounded up to it, by at most 1e-14 of it. Returning the start instead could leave a lone hub off its point.
+- The ticket numbers all the hubs by position when there's no start. But links and lists of choices name hubs by number, so that can clash with rules 1, 2, 5, 8 and 9: a hub that's tied to a plant, or is a customer's only choice, can't take another's place for free. The rules win here. The whole order is used if it lengthens no link and takes no customer farther from its nearest choice. Otherwise only hubs that are alike trade numbers, so an undetermined hub may not come last. Is that enough, or should the answer also list the hubs from west to east?
 
 ## Rules that always hold
 1. No accepted step raises the total, so the answer is never worse than the layout that I started with.
@@ -14,14 +13,18 @@
 7. Input that makes no sense is refused with its reason, and never turns into a position.
 8. No customer has a choice nearer than the one that serves it, beyond rounding.
 9. With customers, the total is the true cost of the positions and the service that I'm given, and is never worse than my start.
+10. The same input always gives the same numbers to the hubs.
+11. With a start, the hubs keep my numbers, and the answer owes nothing to numbering by position.
 
 ## Other rules
-These five are limits that the owner has settled:
+These seven are limits that the owner has settled:
 - When the search ends with a wide gap, the strict calls fail, and the best-effort ones return what they have.
 - When several places tie, as between two points of equal weight, a hub gets one of them, and isn't called undetermined.
 - A total that's too small for an F64 is given as 0, and isn't refused.
 - A placing's success is judged by the gap, and not by whether the pulls follow their links.
 - Randomly linked networks may take cubic time.
+- If a move leaves a chain of hubs with no customers and no link to a fixed point, the chain's links count toward that move's saving.
+- When the first total and the last all but tie, the first may be rounded up to the last, by at most 1e-14 of it.
 
 On placing hubs:
 - A link of weight 0 is no link, so it anchors nothing. It has no pull, and nor does a link from a hub to itself or among undetermined hubs.
@@ -51,3 +54,10 @@ On serving customers, where every rule above holds of the problem with a link fo
 - If the gap is too wide and a move is left too, the failure is `:gap_too_wide`.
 - Without a `start`, the first sharing comes from putting each hub in turn on the costliest customer that may use it. The first total and `:too_large` go by that sharing.
 - A step that rounding makes costlier than an earlier one, or cheaper than the last, is left out of `totals`.
+
+On numbering the hubs by position, which is done when there are customers and no `start`:
+- With an empty list of customers nothing is shared out, so the answer is `place`'s, with its numbers.
+- 0 and -0 are the same coordinate.
+- A link of weight 0, a link from a hub to itself and the list of a customer of weight 0 cost nothing, so they hold no hub to its number.
+- In judging whether the whole order lengthens anything, links and customers of the same weight may trade lengths. Two links of weight 1 don't stand in for one of weight 2.
+- A customer that's equally near two hubs goes to the first listed by the new numbers. If that changes its hub, or the new numbers open a move, the search goes on, which counts as sharing out again. If `max_rounds` allows no more of that, the hubs are still renumbered but stay where they are, so `serve` may fail for the gap or the move that's left.
