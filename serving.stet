@@ -3,6 +3,7 @@
 part of hubs
 
 import ./solver/moves
+import ./solver/numbering
 import ./solver/seeding
 import ./solver/sharing { Layout, links_of, share_out }
 
@@ -17,7 +18,8 @@ pub data Service {
 
 // Serves each customer from its nearest choice, with the hubs placed so that no move of one saves
 // more than the tolerance. Fails with :gap_too_wide if the gap isn't within the tolerance, or else
-// with :move_left if max_rounds ended the search before such a move.
+// with :move_left if max_rounds ended the search before such a move. Without a start, the hubs are
+// numbered by their positions, as far as links and lists of choices allow.
 pub fn serve(problem: Problem, customers: [Customer], options: Options = Options {}) -> Service
     fails Invalid | Unsolved {
   claim (fails Invalid) == not can_be_served(problem, customers, options)
@@ -120,7 +122,7 @@ fn alternate(problem: Problem, customers: [Customer], options: Options) -> Endin
 
   var linked = with_links(problem, links_of(customers, share_out(problem, customers, first_layout)))
   spec first_linked = linked
-  var totals = List<F64>(), visits = Visits {}, resharings = 0
+  var totals = List<F64>(), visits = Visits {}, upsets = Visits {}, resharings = 0
   loop {
     invariant extends(linked, problem, customers.size)
     invariant starting_at.calls.size == resharings and (resharings == 0) == totals.is_empty()
@@ -151,11 +153,30 @@ fn alternate(problem: Problem, customers: [Customer], options: Options) -> Endin
 
     var next = placement.positions
     if has_links(linked, links_of(customers, served_by)) {
-      moved = moves.improved(problem, customers, placement.positions, options.tolerance)
-      next = (if is_at_limit { none } else { moved }) else {
-        placement.totals = falling(totals + placement.totals, problem.hub_count)
-        return Ending { service: Service { served_by, placement }, is_move_left: moved is not none }
+      var moved = if is_at_limit {
+        none
+      } else {
+        moves.improved(problem, customers, next, options.tolerance)
       }
+
+      if moved is none {
+        change = renumber(problem, customers, options, edit linked, edit placement)
+        next = placement.positions
+        if change is not :nothing { served_by = share_out(problem, customers, next) }
+        if is_at_limit or change is not :nothing {
+          moved = moves.improved(problem, customers, next, options.tolerance)
+        }
+
+        // New links need a new placing. If that only leads back to them, it has nothing to save.
+        is_upset = change is :links and upsets.add(linked, placement.total)
+        if is_at_limit or (moved is none and not is_upset) {
+          placement.totals = falling(totals + placement.totals, problem.hub_count)
+          service = Service { served_by, placement }
+          return Ending { service, is_move_left: moved is not none }
+        }
+      }
+
+      next = moved else next
     } else if is_final {
       panic("the customers were shared out for the layout that the hubs stayed in")
     } else if (resharings + 1) % rounds_between_looks == 0 {
@@ -166,6 +187,32 @@ fn alternate(problem: Problem, customers: [Customer], options: Options) -> Endin
     linked = starting_at(problem, customers, next)
     resharings += 1
   }
+}
+
+// What numbering the hubs has changed. The links change if a customer that's equally near two hubs
+// now goes to the other, or if the caller's own links now join other places.
+type Change = nothing | links
+
+// Numbers the hubs by position, if there are customers and no start. No hub moves.
+fn renumber(
+  problem: Problem,
+  customers: [Customer],
+  options: Options,
+  edit linked: Problem,
+  edit placement: Placement,
+) -> Change fails Unsolved {
+  if problem.start is not none or customers.is_empty() { return :nothing }
+
+  // This only goes round again if a hub has lost its last customer, and so has to come last.
+  var change: Change = :nothing
+  while numbering.new_order(problem, customers, placement.positions) is some(order) {
+    linked = linked_at(problem, customers, order.map(hub => placement.positions[hub]))
+    stayed = placed(linked, options, :stay)
+    placement = Placement { ..stayed, totals: placement.totals + stayed.totals }
+    change = :links
+  }
+
+  change
 }
 
 fn placed(linked: Problem, options: Options, motion: Motion) -> Placement fails Unsolved {
@@ -182,8 +229,13 @@ fn has_links(linked: Problem, added: [Link]) -> Bool {
   linked.links.last_items(added.size) == added
 }
 
-// Returns the problem of placing the hubs from `layout`, with each customer at its nearest choice.
+// Shares the customers out again, for another placing. `max_rounds` caps these calls.
 fn starting_at(problem: Problem, customers: [Customer], layout: Layout) -> Problem {
+  linked_at(problem, customers, layout)
+}
+
+// Returns the problem of placing the hubs from `layout`, with each customer at its nearest choice.
+fn linked_at(problem: Problem, customers: [Customer], layout: Layout) -> Problem {
   var linked = with_links(problem, links_of(customers, share_out(problem, customers, layout)))
 
   // A hub with no position serves nobody, so it stays undetermined and its start isn't used.

@@ -4,16 +4,16 @@ import hubs { Customer, End, Invalid, Link, Options, Problem, Service, Unsolved 
 import math
 import ./service_rules { Layout, expect_fair, expect_from_start }
 
-fn line(numbers: [F64]) -> List<List<F64>> { numbers.map(x => List.filled(1, x)) }
+pub fn line(numbers: [F64]) -> List<List<F64>> { numbers.map(x => List.filled(1, x)) }
 
-fn at(x: F64) -> List<F64>? { [x] }
+pub fn at(x: F64) -> List<F64>? { [x] }
 
-fn one_at_each(problem: Problem) -> List<Customer> {
+pub fn one_at_each(problem: Problem) -> List<Customer> {
   List.filled_by(problem.points.size, point => Customer { point })
 }
 
 // Calls `serve`, and checks the rules.
-fn served(problem: Problem, customers: [Customer]) -> Service {
+pub fn served(problem: Problem, customers: [Customer]) -> Service {
   found = hubs.serve(problem, customers)
   expect_fair(problem, customers, found)
   expect_from_start(problem, customers, found)

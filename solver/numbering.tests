@@ -1,0 +1,50 @@
+import ./problem { Link }
+
+const road = Problem { points: [[0.0], [4.0], [10.0]], hub_count: 3, links: [] }
+
+fn at(x: F64) -> List<F64>? { [x] }
+
+test "hubs go by their first coordinates, then the next, and undetermined ones come last" {
+  layout: Layout = [
+    none,
+    some([1.0, 2.0, 4.0]),
+    some([(1.0).nextafter(2.0), -9.0, 0.0]),
+    some([1.0, 2.0, 3.0]),
+    some([1.0, -2.0, 5.0]),
+  ]
+
+  expect new_order(Problem { points: [], hub_count: 5, links: [] }, [], layout) == [4, 3, 1, 2, 0]
+}
+
+test "hubs that are in order keep their numbers, and 0 is the same as -0" {
+  layout: Layout = [some([0.0, 1.0]), some([-0.0, 2.0]), some([0.0, 2.0]), none, none]
+  expect new_order(Problem { points: [], hub_count: 5, links: [] }, [], layout) is none
+}
+
+test "a chain is turned round, but no link is made longer" {
+  links = [Link { from: :hub(0), to: :hub(1) }, Link { from: :hub(1), to: :hub(2) }]
+  expect new_order(Problem { ..road, links }, [], [at(10.0), at(4.0), at(0.0)]) == [2, 1, 0]
+
+  tied = Problem { ..road, hub_count: 2, links: [Link { from: :hub(0), to: :point(2) }] }
+  expect new_order(tied, [], [at(10.0), each(at(4.0), none)]) is none
+}
+
+test "a linked hub isn't left without a position" {
+  tied = Problem { ..road, hub_count: 2, links: [Link { from: :hub(1), to: :point(2) }] }
+  expect new_order(tied, [], [none, at(4.0)]) is none
+}
+
+test "a list only holds a hub if the customer would pay more otherwise" {
+  pair = Problem { ..road, hub_count: 2 }
+  layout: Layout = [at(10.0), at(0.0)]
+  expect new_order(pair, [Customer { point: 2, choices: [:hub(0)] }], layout) is none
+  expect new_order(pair, [Customer { point: 2, choices: [:hub(1)] }], [none, at(0.0)]) is none
+
+  content = each(
+    Customer { point: 2, choices: [:hub(1), :hub(0)] },
+    Customer { point: 2, choices: [:hub(0), :point(2)] },
+    Customer { point: 2, choices: [:hub(0)], weight: 0.0 },
+  )
+
+  expect new_order(pair, [content], layout) == [1, 0]
+}
