@@ -15,10 +15,27 @@ pub fn new_order(problem: Problem, customers: [Customer], layout: Layout) -> Lis
   before = spans(problem, customers, layout)
   after = spans(problem, customers, order.map(hub => layout[hub]))
   for i, span in after {
-    if span > before[i] { return none }
+    if span > before[i] { return order_among_alike(problem, customers, layout) }
   }
 
   order
+}
+
+// Sorts each set of alike hubs among the numbers that it has.
+fn order_among_alike(problem: Problem, customers: [Customer], layout: Layout) -> List<Int>? {
+  listing = customers.filter(customer => customer.weight > 0.0 and customer.choices is not none)
+  roles = List.filled_by(layout.size, hub => role_of(problem, listing, hub))
+  var order = List.filled_by(layout.size, hub => hub), is_changed = false
+  for b in 0..layout.size {
+    for a in 0..b {
+      if comes_before(layout[order[b]], layout[order[a]]) and are_alike(roles, a, b) {
+        order.swap(a, b)
+        is_changed = true
+      }
+    }
+  }
+
+  if is_changed { order } else { none }
 }
 
 fn comes_before(position: List<F64>?, other: List<F64>?) -> Bool {
@@ -58,5 +75,39 @@ fn length_of(problem: Problem, layout: Layout, from: End, to: End) -> (Int, F64)
     (some(here), some(there)) => remoteness(here, there)
     (none, none) => costs_nothing
     else => out_of_reach
+  }
+}
+
+// All that the caller has said about one hub.
+data Role {
+  // Which of the customers that have a list may use it.
+  listers: List<Int>,
+  // The key of each of its links' far ends, with that link's weight, sorted.
+  tethers: List<(Int, F64)>,
+}
+
+fn role_of(problem: Problem, listing: [Customer], hub: Int) -> Role {
+  tethers = problem.links.filter_map(link => {
+    if link.weight == 0.0 or link.from == link.to { return none }
+    if link.from == :hub(hub) { return (key_of(link.to), link.weight) }
+    if link.to == :hub(hub) { (key_of(link.from), link.weight) } else { none }
+  })
+
+  listers = List.filled_by(listing.size, i => i).filter(i => listing[i].may_use(hub))
+  Role { listers, tethers: tethers.sorted() }
+}
+
+// Says whether swapping two hubs leaves the problem as it is. A link between them is no obstacle.
+fn are_alike(roles: [Role], a: Int, b: Int) -> Bool {
+  roles[a].listers == roles[b].listers
+    and roles[a].tethers.filter(tether => tether.0 != key_of(:hub(b)))
+      == roles[b].tethers.filter(tether => tether.0 != key_of(:hub(a)))
+}
+
+// Gives each end a number of its own, to sort by.
+fn key_of(end: End) -> Int {
+  match end {
+    :hub(hub) => hub
+    :point(point) => -1 - point
   }
 }

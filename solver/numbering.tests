@@ -48,3 +48,37 @@ test "a list only holds a hub if the customer would pay more otherwise" {
 
   expect new_order(pair, [content], layout) == [1, 0]
 }
+
+test "when one hub is held, those that are alike still trade numbers" {
+  held = Link { from: :hub(1), to: :point(2) }
+  extra: List<Link> = each(
+    [],
+    [Link { from: :hub(2), to: :hub(0) }],
+    [Link { from: :hub(0), to: :hub(1) }, Link { from: :hub(1), to: :hub(2) }],
+    [Link { from: :hub(0), to: :point(1) }, Link { from: :point(1), to: :hub(2) }],
+    [Link { from: :hub(0), to: :point(1), weight: 0.0 }, Link { from: :hub(2), to: :hub(2) }],
+  )
+
+  problem = Problem { ..road, links: extra + [held] }
+  customers = [
+    Customer { point: 0, choices: [:hub(2), :hub(0)] },
+    Customer { point: 1, choices: [:hub(0)], weight: 0.0 },
+  ]
+
+  expect new_order(problem, customers, [at(4.0), at(10.0), at(0.0)]) == [2, 1, 0]
+  expect new_order(problem, customers, [at(0.0), at(10.0), at(4.0)]) is none
+}
+
+test "hubs aren't alike if their links' weights or ends differ, or a customer lists just one" {
+  held = [Link { from: :hub(1), to: :point(2), weight: 9.0 }, Link { from: :hub(0), to: :point(1) }]
+  layout: Layout = [at(4.0), at(10.0), at(0.0)]
+  other = each(
+    Link { from: :hub(2), to: :point(1), weight: 0.5 },
+    Link { from: :hub(2), to: :point(0) },
+    Link { from: :hub(2), to: :hub(1) },
+  )
+
+  expect new_order(Problem { ..road, links: held + [other] }, [], layout) is none
+  choosy = Customer { point: 1, choices: [:hub(0), :hub(1)] }
+  expect new_order(Problem { ..road, links: [held[0]] }, [choosy], layout) is none
+}

@@ -144,3 +144,10 @@ test "a hub that gains such a customer is placed again, unless the limit is used
   expect stopped.placement.total - stopped.placement.gap <= found.placement.total
   expect hubs.serve(problem, customers, options) fails Unsolved.gap_too_wide
 }
+
+test "the other hubs are still in order when one is tied to a plant" {
+  problem = Problem { points: line([30.0, 20.0, 0.0, 31.0]), hub_count: 4, links: [to_point(0, 3)] }
+  found = served(problem, weighing([9.0, 5.0, 1.0]))
+  expect found.placement.positions == [at(30.0), at(0.0), at(20.0), none]
+  expect found.served_by == by_hubs([0, 2, 1]) and found.placement.total == 1.0
+}
