@@ -2,6 +2,7 @@
 
 part of hubs
 
+import ./solver/matching
 import ./solver/moves
 import ./solver/numbering
 import ./solver/seeding
@@ -191,7 +192,7 @@ fn alternate(problem: Problem, customers: [Customer], options: Options) -> Endin
 
 // What numbering the hubs has changed. The links change if a customer that's equally near two hubs
 // now goes to the other, or if the caller's own links now join other places.
-type Change = nothing | links
+type Change = nothing | numbers | links
 
 // Numbers the hubs by position, if there are customers and no start. No hub moves.
 fn renumber(
@@ -206,10 +207,21 @@ fn renumber(
   // This only goes round again if a hub has lost its last customer, and so has to come last.
   var change: Change = :nothing
   while numbering.new_order(problem, customers, placement.positions) is some(order) {
-    linked = linked_at(problem, customers, order.map(hub => placement.positions[hub]))
-    stayed = placed(linked, options, :stay)
-    placement = Placement { ..stayed, totals: placement.totals + stayed.totals }
-    change = :links
+    positions = order.map(hub => placement.positions[hub])
+    before = replace(edit linked, linked_at(problem, customers, positions))
+    if matching.sources_of(linked, before, order) is some(sources) {
+      pulls = sources.map(source => {
+        // Unlike -x, this leaves a 0 without a sign.
+        placement.pulls[source.link].map(x => if source.is_reversed { 0.0 - x } else { x })
+      })
+
+      placement = Placement { ..placement, positions, pulls }
+      if change is :nothing { change = :numbers }
+    } else {
+      stayed = placed(linked, options, :stay)
+      placement = Placement { ..stayed, totals: placement.totals + stayed.totals }
+      change = :links
+    }
   }
 
   change

@@ -1,7 +1,7 @@
 // Numbers the hubs from west to east, as far as the caller's links and lists of choices allow.
 
 import ./customers { Customer }
-import ./problem { End, Problem }
+import ./problem { End, Problem, key_of }
 import ./sharing { Layout, nearest, position_of, remoteness }
 
 // Returns the hub that should get each number, or none if they all keep the ones that they have.
@@ -53,7 +53,7 @@ const out_of_reach = (2, 0.0)
 fn spans(problem: Problem, customers: [Customer], layout: Layout) -> List<(F64, (Int, F64))> {
   var all = List<(F64, (Int, F64))>()
   for link in problem.links {
-    if link.weight == 0.0 or link.from == link.to { continue }
+    if link.is_idle() { continue }
     all.push((link.weight, length_of(problem, layout, link.from, link.to)))
   }
 
@@ -88,7 +88,7 @@ data Role {
 
 fn role_of(problem: Problem, listing: [Customer], hub: Int) -> Role {
   tethers = problem.links.filter_map(link => {
-    if link.weight == 0.0 or link.from == link.to { return none }
+    if link.is_idle() { return none }
     if link.from == :hub(hub) { return (key_of(link.to), link.weight) }
     if link.to == :hub(hub) { (key_of(link.from), link.weight) } else { none }
   })
@@ -102,12 +102,4 @@ fn are_alike(roles: [Role], a: Int, b: Int) -> Bool {
   roles[a].listers == roles[b].listers
     and roles[a].tethers.filter(tether => tether.0 != key_of(:hub(b)))
       == roles[b].tethers.filter(tether => tether.0 != key_of(:hub(a)))
-}
-
-// Gives each end a number of its own, to sort by.
-fn key_of(end: End) -> Int {
-  match end {
-    :hub(hub) => hub
-    :point(point) => -1 - point
-  }
 }

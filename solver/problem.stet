@@ -98,6 +98,17 @@ pub fn has_end(problem: Problem, end: End) -> Bool {
   }
 }
 
+// Gives each end a number of its own, to sort by.
+pub fn key_of(end: End) -> Int {
+  match end {
+    :hub(hub) => hub
+    :point(point) => -1 - point
+  }
+}
+
+// Says whether the link costs nothing and has no pull, wherever its ends are.
+pub fn Link.is_idle(self) -> Bool { @weight == 0.0 or @from == @to }
+
 pub spec fn makes_sense(problem: Problem) -> Bool {
   are_positions(problem.points, problem.dimension())
     and (every link in problem.links { is_link_of(problem, link) })

@@ -1,7 +1,7 @@
 // Examples of numbering the hubs from west to east. The numbered cases are the owner's.
 
 import hubs { Customer, End, Link, Options, Problem, Service, Unsolved }
-import ./service_rules { expect_fair }
+import ./service_rules { expect_fair, linked }
 import ./serving { at, line, one_at_each, served }
 
 fn by_hubs(numbers: [Int]) -> List<End?> { numbers.map(hub => some(End.hub(hub))) }
@@ -150,4 +150,30 @@ test "the other hubs are still in order when one is tied to a plant" {
   found = served(problem, weighing([9.0, 5.0, 1.0]))
   expect found.placement.positions == [at(30.0), at(0.0), at(20.0), none]
   expect found.served_by == by_hubs([0, 2, 1]) and found.placement.total == 1.0
+}
+
+test "linked hubs that trade numbers keep the placing that was found, to the last digit" {
+  points: List<List<F64>> = [
+    [20.0, 0.0],
+    [21.0, 3.0],
+    [24.0, 1.0],
+    [0.0, 0.0],
+    [1.0, 3.0],
+    [-2.0, 1.0],
+  ]
+  problem = Problem {
+    points,
+    hub_count: 2,
+    links: [Link { from: :hub(0), to: :hub(1), weight: 0.5 }],
+  }
+
+  customers = weighing([1.1, 1.0, 1.0, 1.0, 1.0, 1.0])
+  found = served(problem, customers).placement
+
+  // The search begins with hub 0 on the heaviest customer, in the east.
+  unsorted = hubs.place(linked(problem, customers, by_hubs([0, 0, 0, 1, 1, 1])))
+  expect found.positions == unsorted.positions.reversed()
+  expect found.totals == unsorted.totals and found.gap == unsorted.gap
+  expect found.pulls[0] == unsorted.pulls[0].map(x => -x)
+    and found.pulls[1..] == unsorted.pulls[1..]
 }
