@@ -1,7 +1,7 @@
 # Notes
 
 ## Open questions
-- The ticket numbers all the hubs by position when there's no start. But links and lists of choices name hubs by number, so that can clash with rules 1, 2, 5, 8 and 9: a hub that's tied to a plant, or is a customer's only choice, can't take another's place for free. The rules win here. The whole order is used if it lengthens no link and takes no customer farther from its nearest choice. Otherwise only hubs that are alike trade numbers, so an undetermined hub may not come last. Is that enough, or should the answer also list the hubs from west to east?
+- The ticket numbers all the hubs by position when there's no start. But links and lists of choices name hubs by number, so that can clash with rules 1, 2, 5, 8 and 9: a hub that's tied to a plant, or is a customer's only choice, can't take another's place for free. The rules win here. The whole order is used unless it would raise the total, or leave a link or a customer without a hub. Then only hubs that are alike trade numbers, so an undetermined hub may not come last. Is that enough, or should the answer also list the hubs from west to east?
 
 ## Rules that always hold
 1. No accepted step raises the total, so the answer is never worse than the layout that I started with.
@@ -59,5 +59,5 @@ On numbering the hubs by position, which is done when there are customers and no
 - With an empty list of customers nothing is shared out, so the answer is `place`'s, with its numbers.
 - 0 and -0 are the same coordinate.
 - A link of weight 0, a link from a hub to itself and the list of a customer of weight 0 cost nothing, so they hold no hub to its number.
-- In judging whether the whole order lengthens anything, links and customers of the same weight may trade lengths. Two links of weight 1 don't stand in for one of weight 2.
-- A customer that's equally near two hubs goes to the first listed by the new numbers. If that changes its hub, or the new numbers open a move, the search goes on, which counts as sharing out again. If `max_rounds` allows no more of that, the hubs are still renumbered but stay where they are, so `serve` may fail for the gap or the move that's left.
+- Any rise in the total counts against the whole order, even one that's too small to show in it. Only the order in which hubs in the same place keep their own order is tried.
+- A customer that's equally near two hubs goes to the first listed by the new numbers. If that changes its hub, or the new numbers give links other ends or open a move, the search goes on, which counts as sharing out again. If `max_rounds` allows no more of that, the hubs are still renumbered but stay where they are, so `serve` may fail for the gap or the move that's left.

@@ -1,8 +1,10 @@
 // Numbers the hubs from west to east, as far as the caller's links and lists of choices allow.
 
+import math
 import ./customers { Customer }
+import ./precise
 import ./problem { End, Problem, key_of }
-import ./sharing { Layout, nearest, position_of, remoteness }
+import ./sharing { Layout, links_of, position_of, share_out }
 
 // Returns the hub that should get each number, or none if they all keep the ones that they have.
 pub fn new_order(problem: Problem, customers: [Customer], layout: Layout) -> List<Int>? {
@@ -12,10 +14,8 @@ pub fn new_order(problem: Problem, customers: [Customer], layout: Layout) -> Lis
   if order == unchanged { return none }
 
   // Links and lists name hubs by number, so the same places in another order may cost more.
-  before = spans(problem, customers, layout)
-  after = spans(problem, customers, order.map(hub => layout[hub]))
-  for i, span in after {
-    if span > before[i] { return order_among_alike(problem, customers, layout) }
+  if costs_more(problem, customers, order.map(hub => layout[hub]), layout) {
+    return order_among_alike(problem, customers, layout)
   }
 
   order
@@ -44,38 +44,46 @@ fn comes_before(position: List<F64>?, other: List<F64>?) -> Bool {
   coordinates < other_coordinates
 }
 
-// These rank before and after any distance.
-const costs_nothing = (-2, 0.0)
-const out_of_reach = (2, 0.0)
-
-// Returns the weight and the length of each link and customer that has a weight, sorted. Layouts
-// are compared by these and not by their totals, in which an outlier could hide a longer link.
-fn spans(problem: Problem, customers: [Customer], layout: Layout) -> List<(F64, (Int, F64))> {
-  var all = List<(F64, (Int, F64))>()
-  for link in problem.links {
-    if link.is_idle() { continue }
-    all.push((link.weight, length_of(problem, layout, link.from, link.to)))
-  }
-
-  for customer in customers {
-    if customer.weight == 0.0 { continue }
-    length = match nearest(problem, layout, customer) {
-      some(server) => length_of(problem, layout, :point(customer.point), server)
-      none => out_of_reach
-    }
-
-    all.push((customer.weight, length))
-  }
-
-  all.sorted()
+// The costs are set against each other exactly, since an outlier could hide the difference between
+// two totals.
+fn costs_more(problem: Problem, customers: [Customer], layout: Layout, than: Layout) -> Bool {
+  costs = costs_of(problem, customers, layout) else return true
+  others = costs_of(problem, customers, than) else panic("the search found that layout")
+  terms = costs + others.map(((cost, power)) => (-cost, power))
+  top = terms.map(((_, power)) => power).max() else return false
+  math.exact_sum(terms.map(((cost, power)) => cost.ldexp(power - top))) > 0.0
 }
 
-fn length_of(problem: Problem, layout: Layout, from: End, to: End) -> (Int, F64) {
-  match (position_of(problem, layout, from), position_of(problem, layout, to)) {
-    (some(here), some(there)) => remoteness(here, there)
-    (none, none) => costs_nothing
-    else => out_of_reach
+// Returns what the links and the customers cost, each as a number near 1 and a power of two, so
+// that none underflows. It's none if one of them has an end with no position, or too great a
+// length.
+fn costs_of(problem: Problem, customers: [Customer], layout: Layout) -> List<(F64, Int)>? {
+  served_by = share_out(problem, customers, layout)
+  for i, customer in customers {
+    if customer.weight > 0.0 and served_by[i] is none { return none }
   }
+
+  var costs = List<(F64, Int)>()
+  for link in problem.links + links_of(customers, served_by) {
+    from = position_of(problem, layout, link.from)
+    to = position_of(problem, layout, link.to)
+    if link.is_idle() or from == to { continue }
+    (length, length_power) = try split_distance(try from, try to)
+    (weight, weight_power) = link.weight.frexp()
+    costs.push((weight * length, weight_power + length_power))
+  }
+
+  costs
+}
+
+fn split_distance(from: [F64], to: [F64]) -> (F64, Int)? {
+  rough = precise.distance(from, to).value()
+  if not rough.is_finite() { return none }
+
+  // A tiny distance only has all its digits in a smaller unit.
+  shift = if rough < 1e-280 { 600 } else { 0 }
+  (length, power) = precise.distance(from, to, (1.0).ldexp(shift)).value().frexp()
+  (length, power - shift)
 }
 
 // All that the caller has said about one hub.

@@ -21,7 +21,7 @@ test "hubs that are in order keep their numbers, and 0 is the same as -0" {
   expect new_order(Problem { points: [], hub_count: 5, links: [] }, [], layout) is none
 }
 
-test "a chain is turned round, but no link is made longer" {
+test "a chain is turned round, but a tied hub isn't moved away" {
   links = [Link { from: :hub(0), to: :hub(1) }, Link { from: :hub(1), to: :hub(2) }]
   expect new_order(Problem { ..road, links }, [], [at(10.0), at(4.0), at(0.0)]) == [2, 1, 0]
 
@@ -50,7 +50,7 @@ test "a list only holds a hub if the customer would pay more otherwise" {
 }
 
 test "when one hub is held, those that are alike still trade numbers" {
-  held = Link { from: :hub(1), to: :point(2) }
+  held = Link { from: :hub(1), to: :point(2), weight: 9.0 }
   extra: List<Link> = each(
     [],
     [Link { from: :hub(2), to: :hub(0) }],
@@ -81,4 +81,17 @@ test "hubs aren't alike if their links' weights or ends differ, or a customer li
   expect new_order(Problem { ..road, links: held + [other] }, [], layout) is none
   choosy = Customer { point: 1, choices: [:hub(0), :hub(1)] }
   expect new_order(Problem { ..road, links: [held[0]] }, [choosy], layout) is none
+}
+
+test "hubs that aren't alike trade numbers if that costs no more, in any unit" {
+  (length, weight) = each((1.0, 1.0), (5e-324, 5e-324), (1e300, 1e-300), (1e-300, 1e300))
+  (share, order): (F64, List<Int>?) = each((1.0, none), (2.0, some([1, 0])), (3.0, some([1, 0])))
+  links = [
+    Link { from: :hub(0), to: :point(0), weight: share * weight },
+    Link { from: :hub(1), to: :point(0), weight },
+    Link { from: :hub(1), to: :point(0), weight },
+  ]
+
+  problem = Problem { points: [[0.0]], hub_count: 2, links }
+  expect new_order(problem, [], [at(9.0 * length), at(4.0 * length)]) == order
 }

@@ -48,7 +48,7 @@ const magnifier = (1.0).ldexp(600)
 
 // Returns a key that puts distances in order. One that's too small for an F64 to have all its
 // digits, or too large for it, is rescaled and ranked before or after the rest.
-pub fn remoteness(from: [F64], to: [F64]) -> (Int, F64) {
+fn remoteness(from: [F64], to: [F64]) -> (Int, F64) {
   length = precise.distance(from, to).value()
   if length < 1e-280 { return (-1, precise.distance(from, to, magnifier).value()) }
   if length.is_finite() { return (0, length) }

@@ -177,3 +177,10 @@ test "linked hubs that trade numbers keep the placing that was found, to the las
   expect found.pulls[0] == unsorted.pulls[0].map(x => -x)
     and found.pulls[1..] == unsorted.pulls[1..]
 }
+
+test "hubs with plants of their own are in order if the total is the same either way" {
+  links = [to_point(0, 2), to_point(1, 3)]
+  problem = Problem { points: line([20.0, 10.0, 0.0, 1.0]), hub_count: 2, links }
+  found = served(problem, weighing([5.0, 3.0])).placement
+  expect found.positions == [at(10.0), at(20.0)] and found.total == 29.0
+}
