@@ -1,6 +1,7 @@
 // Examples of numbering the hubs from west to east. The numbered cases are the owner's.
 
 import hubs { Customer, End, Link, Options, Problem, Service, Unsolved }
+import random
 import ./service_rules { expect_fair, linked }
 import ./serving { at, line, one_at_each, served }
 
@@ -183,4 +184,13 @@ test "hubs with plants of their own are in order if the total is the same either
   problem = Problem { points: line([20.0, 10.0, 0.0, 1.0]), hub_count: 2, links }
   found = served(problem, weighing([5.0, 3.0])).placement
   expect found.positions == [at(10.0), at(20.0)] and found.total == 29.0
+}
+
+test "four depots keep their numbers when the demands change by up to a tenth" (seed: u32) {
+  var rng = random.new(seed)
+  towns: List<List<F64>> = [[60.0, 10.0], [0.0, 50.0], [90.0, 70.0], [30.0, 0.0]]
+  points = List.filled_by(40, i => towns[i % 4].map(x => x + 5.0 * rng.float()))
+  customers = weighing(List.filled_by(40, _ => 0.9 + 0.2 * rng.float()))
+  found = hubs.serve(Problem { points, hub_count: 4, links: [] }, customers)
+  expect found.served_by == by_hubs(List.filled_by(40, i => [2, 0, 3, 1][i % 4]))
 }
