@@ -30,6 +30,7 @@ pub fn serve(problem: Problem, customers: [Customer], options: Options = Options
 
   claim if succeeds { is_true_service(problem, customers, result) }
   claim if succeeds { begins_at_start(problem, customers, result.placement) }
+  claim if succeeds { is_numbered(problem, customers, result.placement) }
   claim if succeeds {
     result.placement.gap <= options.tolerance * result.placement.total
   }
@@ -74,6 +75,7 @@ pub fn serve_best_effort(
 
   claim if succeeds { is_true_service(problem, customers, result) }
   claim if succeeds { begins_at_start(problem, customers, result.placement) }
+  claim if succeeds { is_numbered(problem, customers, result.placement) }
   claim never fails Unsolved.gap_too_wide
   claim never fails Unsolved.move_left
 
@@ -98,6 +100,8 @@ fn alternate(problem: Problem, customers: [Customer], options: Options) -> Endin
     begins_at_start(problem, customers, result.service.placement)
   }
 
+  claim if succeeds { is_numbered(problem, customers, result.service.placement) }
+
   claim never fails Unsolved.gap_too_wide
   claim never fails Unsolved.move_left
   claim if succeeds {
@@ -107,6 +111,7 @@ fn alternate(problem: Problem, customers: [Customer], options: Options) -> Endin
   }
 
   claim if succeeds and result.is_move_left { options.max_rounds is not none }
+  claim if problem.start is not none { numbering.new_order never called }
   claim before solve(_, given, _) { identical(given, options) }
   claim if options.max_rounds is some(limit) {
     starting_at.calls.size <= if problem.start is none { max(limit, 1) } else { limit }
@@ -121,7 +126,8 @@ fn alternate(problem: Problem, customers: [Customer], options: Options) -> Endin
     none => seeding.spread(problem, customers)
   }
 
-  var linked = with_links(problem, links_of(customers, share_out(problem, customers, first_layout)))
+  first_served_by = share_out(problem, customers, first_layout)
+  var linked = with_links(problem, links_of(customers, first_served_by))
   spec first_linked = linked
   var totals = List<F64>(), visits = Visits {}, upsets = Visits {}, resharings = 0
   loop {
@@ -152,6 +158,10 @@ fn alternate(problem: Problem, customers: [Customer], options: Options) -> Endin
       served_by = share_out(problem, customers, placement.positions)
     }
 
+    prove if resharings == 0 { is_first_total(placement.totals[0], problem, customers) } by {
+      starts_truly(problem, customers, linked, first_served_by, placement)
+    }
+
     var next = placement.positions
     if has_links(linked, links_of(customers, served_by)) {
       var moved = if is_at_limit {
@@ -163,7 +173,13 @@ fn alternate(problem: Problem, customers: [Customer], options: Options) -> Endin
       if moved is none {
         change = renumber(problem, customers, options, edit linked, edit placement)
         next = placement.positions
-        if change is not :nothing { served_by = share_out(problem, customers, next) }
+        if change is not :nothing {
+          served_by = share_out(problem, customers, next)
+          if not has_links(linked, links_of(customers, served_by)) {
+            panic("the customers were shared out for the new numbers")
+          }
+        }
+
         if is_at_limit or change is not :nothing {
           moved = moves.improved(problem, customers, next, options.tolerance)
         }
@@ -171,8 +187,12 @@ fn alternate(problem: Problem, customers: [Customer], options: Options) -> Endin
         // New links need a new placing. If that only leads back to them, it has nothing to save.
         is_upset = change is :links and upsets.add(linked, placement.total)
         if is_at_limit or (moved is none and not is_upset) {
+          spec first = (totals + placement.totals)[0]
+          prove is_first_total(first, problem, customers)
+          prove is_linked(linked, problem, customers, served_by)
           placement.totals = falling(totals + placement.totals, problem.hub_count)
           service = Service { served_by, placement }
+          proof ends_truly(problem, customers, linked, service, first)
           return Ending { service, is_move_left: moved is not none }
         }
       }
@@ -202,19 +222,45 @@ fn renumber(
   edit linked: Problem,
   edit placement: Placement,
 ) -> Change fails Unsolved {
+  proved require extends(linked, problem, customers.size) and is_placement_of(linked, placement)
+  claim if succeeds {
+    extends(linked, problem, customers.size) and is_placement_of(linked, placement)
+  }
+
+  claim if succeeds { is_numbered(problem, customers, placement) }
+  claim if problem.start is not none { succeeds and result is :nothing }
+  claim if succeeds { identical(placement.totals[0], (old placement).totals[0]) }
+  claim if succeeds and result is :nothing {
+    identical(linked, old linked) and identical(placement, old placement)
+  }
+
+  claim never fails Unsolved.gap_too_wide
+  claim never fails Unsolved.move_left
+
   if problem.start is not none or customers.is_empty() { return :nothing }
 
   // This only goes round again if a hub has lost its last customer, and so has to come last.
   var change: Change = :nothing
   while numbering.new_order(problem, customers, placement.positions) is some(order) {
+    invariant extends(linked, problem, customers.size) and is_placement_of(linked, placement)
+    invariant identical(placement.totals[0], (old placement).totals[0])
+    invariant if change is :nothing {
+      identical(linked, old linked) and identical(placement, old placement)
+    }
+
     positions = order.map(hub => placement.positions[hub])
     before = replace(edit linked, linked_at(problem, customers, positions))
+    problems.recheck(linked)
     if matching.sources_of(linked, before, order) is some(sources) {
       pulls = sources.map(source => {
         // Unlike -x, this leaves a 0 without a sign.
         placement.pulls[source.link].map(x => if source.is_reversed { 0.0 - x } else { x })
       })
 
+      spec renaming = matching.Renaming { before, after: linked, order, sources }
+      proof matching.placement_carries_over(
+        renaming, placement.total, placement.positions, positions,
+      )
       placement = Placement { ..placement, positions, pulls }
       if change is :nothing { change = :numbers }
     } else {
@@ -315,6 +361,57 @@ spec fn is_true_service(problem: Problem, customers: [Customer], service: Servic
     }
 }
 
+proof fn starts_truly(
+  problem: Problem,
+  customers: [Customer],
+  linked: Problem,
+  served_by: List<End?>,
+  placement: Placement,
+) {
+  require if problem.start is some(start) {
+    sharing.are_nearest(served_by, problem, customers, start.map(position => some(position)))
+  }
+
+  require is_linked(linked, problem, customers, served_by)
+    and identical(linked.start, problem.start)
+  require has_anchored_positions(linked, placement) and has_true_totals(linked, placement)
+  claim is_first_total(placement.totals[0], problem, customers)
+}
+
+proof fn ends_truly(
+  problem: Problem,
+  customers: [Customer],
+  linked: Problem,
+  service: Service,
+  first: F64,
+) {
+  spec placement = service.placement
+
+  require sharing.are_nearest(service.served_by, problem, customers, placement.positions)
+  require is_linked(linked, problem, customers, service.served_by)
+  require is_placement_of(linked, placement) and never_rises(placement)
+  require is_first_total(first, problem, customers)
+  require identical(placement.totals[0], first)
+    or (identical(placement.totals[0], placement.total)
+      and placement.total <= most_by_rounding(first, problem.hub_count))
+
+  claim is_true_service(problem, customers, service)
+    and begins_at_start(problem, customers, placement)
+}
+
+// The hubs that have positions, and the total, are true to a problem that makes sense.
+spec fn is_placement_of(linked: Problem, placement: Placement) -> Bool {
+  problems.makes_sense(linked)
+    and matching.is_true_layout(linked, placement.total, placement.positions)
+    and identical(placement.totals.last(), some(placement.total))
+}
+
+spec fn is_numbered(problem: Problem, customers: [Customer], placement: Placement) -> Bool {
+  if problem.start is none and customers.size > 0 {
+    numbering.has_free_hubs_in_order(problem, customers, placement.positions)
+  }
+}
+
 // The first of the totals is the start's, unless the last is above that by rounding.
 spec fn begins_at_start(problem: Problem, customers: [Customer], placement: Placement) -> Bool {
   given = placement.totals.first() else return false
@@ -328,6 +425,8 @@ spec fn begins_at_start(problem: Problem, customers: [Customer], placement: Plac
 
 // If there's a start, this is its total with each customer at its nearest choice.
 spec fn is_first_total(total: F64, problem: Problem, customers: [Customer]) -> Bool {
+  opaque
+
   start = problem.start else return true
   any served_by: List<End?> {
     any linked: Problem {

@@ -73,7 +73,7 @@ pub spec fn marks_chains(problem: Problem, marks: [Bool]) -> Bool {
 }
 
 // No link with a weight joins an unmarked hub to a marked one, or to a fixed point.
-spec fn is_closed(problem: Problem, marks: [Bool]) -> Bool {
+pub spec fn is_closed(problem: Problem, marks: [Bool]) -> Bool {
   every link in problem.links {
     if link.weight > 0.0 { is_marked(marks, link.from) == is_marked(marks, link.to) }
   }
@@ -285,7 +285,7 @@ pub spec fn has_each_link_once(
 }
 
 // A link counts in the total if it has a weight, two different ends, and a chain to a fixed point.
-spec fn counts(link: problems.Link, is_anchored: [Bool]) -> Bool {
+pub spec fn counts(link: problems.Link, is_anchored: [Bool]) -> Bool {
   link.weight > 0.0 and link.from != link.to and is_marked(is_anchored, link.from)
 }
 

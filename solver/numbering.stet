@@ -2,32 +2,61 @@
 
 import math
 import ./customers { Customer }
+import ./orders
 import ./precise
 import ./problem { End, Problem, key_of }
 import ./sharing { Layout, links_of, position_of, share_out }
 
 // Returns the hub that should get each number, or none if they all keep the ones that they have.
 pub fn new_order(problem: Problem, customers: [Customer], layout: Layout) -> List<Int>? {
+  claim if result is some(order) { orders.is_order(order, layout.size) }
+  claim if result is none { has_free_hubs_in_order(problem, customers, layout) }
+
   unchanged = List.filled_by(layout.size, hub => hub)
   var order = copy unchanged
   order.sort_with((a, b) => comes_before(layout[a], layout[b]))
-  if order == unchanged { return none }
+  proof orders.from_permutation(order, unchanged)
 
   // Links and lists name hubs by number, so the same places in another order may cost more.
-  if costs_more(problem, customers, order.map(hub => layout[hub]), layout) {
-    return order_among_alike(problem, customers, layout)
-  }
-
-  order
+  sorted = order.map(hub => layout[hub])
+  if order != unchanged and not costs_more(problem, customers, sorted, layout) { return order }
+  order_among_alike(problem, customers, layout)
 }
 
 // Sorts each set of alike hubs among the numbers that it has.
 fn order_among_alike(problem: Problem, customers: [Customer], layout: Layout) -> List<Int>? {
+  claim if result is some(order) { orders.is_order(order, layout.size) }
+  claim if result is none { has_free_hubs_in_order(problem, customers, layout) }
+
   listing = customers.filter(customer => customer.weight > 0.0 and customer.choices is not none)
   roles = List.filled_by(layout.size, hub => role_of(problem, listing, hub))
   var order = List.filled_by(layout.size, hub => hub), is_changed = false
+  spec unchanged = order
+  prove every b in 0..layout.size {
+    every a in 0..b {
+      if are_free(problem, customers, a, b) { listers_of(listing, a) == listers_of(listing, b) }
+    }
+  } by {
+    same_listers(listing, a, b)
+  }
+
   for b in 0..layout.size {
+    invariant is_permutation(order, unchanged) and order.size == layout.size
+    invariant is_changed
+      or (order == unchanged and every done in 0..b {
+        every a in 0..done { is_pair_in_order(problem, customers, layout, a, done) }
+      })
+
     for a in 0..b {
+      invariant is_permutation(order, unchanged) and order.size == layout.size
+      invariant is_changed
+        or (order == unchanged and every done in 0..b {
+          every other in 0..done { is_pair_in_order(problem, customers, layout, other, done) }
+        })
+
+      invariant is_changed
+        or every done in 0..a { is_pair_in_order(problem, customers, layout, done, b) }
+
       if comes_before(layout[order[b]], layout[order[a]]) and are_alike(roles, a, b) {
         order.swap(a, b)
         is_changed = true
@@ -35,10 +64,13 @@ fn order_among_alike(problem: Problem, customers: [Customer], layout: Layout) ->
     }
   }
 
+  proof orders.from_permutation(order, unchanged)
   if is_changed { order } else { none }
 }
 
 fn comes_before(position: List<F64>?, other: List<F64>?) -> Bool {
+  claim result == is_west_of(position, other)
+
   coordinates = position else return false
   other_coordinates = other else return true
   coordinates < other_coordinates
@@ -95,6 +127,9 @@ data Role {
 }
 
 fn role_of(problem: Problem, listing: [Customer], hub: Int) -> Role {
+  claim if is_unlinked(problem, hub) { result.tethers.size == 0 }
+  claim result.listers == listers_of(listing, hub)
+
   tethers = problem.links.filter_map(link => {
     if link.is_idle() { return none }
     if link.from == :hub(hub) { return (key_of(link.to), link.weight) }
@@ -110,4 +145,52 @@ fn are_alike(roles: [Role], a: Int, b: Int) -> Bool {
   roles[a].listers == roles[b].listers
     and roles[a].tethers.filter(tether => tether.0 != key_of(:hub(b)))
       == roles[b].tethers.filter(tether => tether.0 != key_of(:hub(a)))
+}
+
+// Any two hubs are in order if no link names them, and each customer may use both or neither.
+pub spec fn has_free_hubs_in_order(
+  problem: Problem,
+  customers: [Customer],
+  layout: Layout,
+) -> Bool {
+  every b in 0..layout.size {
+    every a in 0..b { is_pair_in_order(problem, customers, layout, a, b) }
+  }
+}
+
+spec fn is_pair_in_order(
+  problem: Problem,
+  customers: [Customer],
+  layout: Layout,
+  a: Int,
+  b: Int,
+) -> Bool {
+  if 0 <= a < b < layout.size and are_free(problem, customers, a, b) {
+    not is_west_of(layout[b], layout[a])
+  }
+}
+
+spec fn are_free(problem: Problem, customers: [Customer], a: Int, b: Int) -> Bool {
+  is_unlinked(problem, a) and is_unlinked(problem, b) and every customer in customers {
+    if customer.choices is some(listed) { listed.has(:hub(a)) == listed.has(:hub(b)) }
+  }
+}
+
+spec fn is_unlinked(problem: Problem, hub: Int) -> Bool {
+  every link in problem.links { link.from != :hub(hub) and link.to != :hub(hub) }
+}
+
+// Lists compare by their first difference, and any position is west of none.
+spec fn is_west_of(position: List<F64>?, other: List<F64>?) -> Bool {
+  position is some(here) and if other is some(there) { here < there }
+}
+
+spec fn listers_of(listing: [Customer], hub: Int) -> [Int] {
+  range_list(0, listing.size)
+    .filter(i => listing.get(i) is some(customer) and customer.may_use(hub))
+}
+
+proof fn same_listers(listing: [Customer], a: Int, b: Int) {
+  require every customer in listing { customer.may_use(a) == customer.may_use(b) }
+  claim listers_of(listing, a) == listers_of(listing, b)
 }

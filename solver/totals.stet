@@ -24,7 +24,7 @@ pub spec fn is_total(
   }
 }
 
-spec fn are_subtotals(
+pub spec fn are_subtotals(
   subtotals: [F64],
   batches: [List<Source>],
   problem: Problem,
@@ -35,7 +35,7 @@ spec fn are_subtotals(
   }
 }
 
-spec fn term_of(problem: Problem, layout: [List<F64>], source: Source) -> Term {
+pub spec fn term_of(problem: Problem, layout: [List<F64>], source: Source) -> Term {
   link = problem.links.get(source.link) else return Term { weight: 0.0, from: [], to: [] }
   from = position_of(problem, layout, if source.is_reversed { link.to } else { link.from })
   to = position_of(problem, layout, if source.is_reversed { link.from } else { link.to })
