@@ -244,9 +244,6 @@ fn renumber(
   while numbering.new_order(problem, customers, placement.positions) is some(order) {
     invariant extends(linked, problem, customers.size) and is_placement_of(linked, placement)
     invariant identical(placement.totals[0], (old placement).totals[0])
-    invariant if change is :nothing {
-      identical(linked, old linked) and identical(placement, old placement)
-    }
 
     positions = order.map(hub => placement.positions[hub])
     before = replace(edit linked, linked_at(problem, customers, positions))

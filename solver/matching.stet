@@ -22,7 +22,6 @@ pub fn sources_of(after: Problem, before: Problem, order: [Int]) -> List<Source>
   old_indexes = sorted_indexes(before.links)
   indexes = sorted_indexes(links)
   for rank, index in indexes {
-    invariant sources.size == links.size
     invariant every done in 0..rank {
       source = sources[indexes[done]]
       source.link == old_indexes[done]

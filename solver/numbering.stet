@@ -15,7 +15,6 @@ pub fn new_order(problem: Problem, customers: [Customer], layout: Layout) -> Lis
   unchanged = List.filled_by(layout.size, hub => hub)
   var order = copy unchanged
   order.sort_with((a, b) => comes_before(layout[a], layout[b]))
-  proof orders.from_permutation(order, unchanged)
 
   // Links and lists name hubs by number, so the same places in another order may cost more.
   sorted = order.map(hub => layout[hub])
@@ -42,6 +41,8 @@ fn order_among_alike(problem: Problem, customers: [Customer], layout: Layout) ->
 
   for b in 0..layout.size {
     invariant is_permutation(order, unchanged) and order.size == layout.size
+
+    // Until something is swapped, each pair that has been looked at is in order.
     invariant is_changed
       or (order == unchanged and every done in 0..b {
         every a in 0..done { is_pair_in_order(problem, customers, layout, a, done) }
@@ -64,7 +65,6 @@ fn order_among_alike(problem: Problem, customers: [Customer], layout: Layout) ->
     }
   }
 
-  proof orders.from_permutation(order, unchanged)
   if is_changed { order } else { none }
 }
 

@@ -14,10 +14,6 @@ pub spec fn place_of(order: [Int], number: Int) -> Int { order.find(number) else
 pub proof fn from_permutation(order: [Int], numbers: [Int]) {
   require is_permutation(order, numbers) and every at, number in numbers { number == at }
   claim is_order(order, numbers.size)
-
-  permutation_size(order, numbers)
-  permutation_has_same_items(order, numbers)
-  permutation_distinct(order, numbers, number => number)
 }
 
 // Pairing off two orders gives a third.
@@ -27,5 +23,4 @@ pub proof fn from_pairing(order: [Int], places: [Int], numbers: [Int]) {
   claim is_order(order, order.size)
 
   prove every at, number in order { number == numbers[place_of(places, at)] }
-  prove every number in 0..order.size { order[places[place_of(numbers, number)]] == number }
 }

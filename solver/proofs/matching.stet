@@ -58,7 +58,6 @@ proof fn chains_carry_over(renaming: Renaming, marks: [Bool], new_marks: [Bool])
   require groups.marks_chains(renaming.before, marks)
   claim groups.marks_chains(renaming.after, new_marks)
 
-  prove groups.is_closed(renaming.after, new_marks)
   prove every others: List<Bool> {
     if groups.is_closed(renaming.after, others) {
       every hub in 0..new_marks.size {
@@ -156,9 +155,6 @@ proof fn batches_carry_over(
   } by {
     terms_carry_over(renaming, batches, at, marks, layout, new_layout)
   }
-
-  prove groups.has_each_link_once(new_batches, renaming.after, new_marks)
-  prove are_subtotals(subtotals, new_batches, renaming.after, new_layout)
 }
 
 proof fn counts_carry_over(renaming: Renaming, batches: [List<Source>], index: Int) {
@@ -193,11 +189,5 @@ proof fn terms_carry_over(
   // A link that does nothing may be matched to any other such, but it's in no batch.
   prove every term in batches[at] {
     batches.sum(batch => batch.count(source => source.link == term.link)) > 0
-  }
-
-  prove every term in batches[at] {
-    if renaming.before.links.get(term.link) is some(link) {
-      link.weight > 0.0 and link.from != link.to
-    }
   }
 }
