@@ -4,6 +4,7 @@ import hubs { Customer, End, Link, Options, Problem, Service }
 import ./rules { expect_balanced, expect_taut }
 import ./service_rules { Layout, choices_of, expect_fair, length_of, linked, total_of }
 import ./serving_any { Case, any_case, best_saving }
+import ./serving_extremes { rescaled }
 
 fn without_start(seed: u32, is_on_grid: Bool) -> Case {
   var case = any_case(seed, is_on_grid)
@@ -129,4 +130,12 @@ test "renumbered hubs are still at their best, with true pulls" (seed: u32, grid
 
   // On a grid the total is often level, where a pull may be slightly off its link's line.
   if not grid { expect_taut(whole, found.placement) }
+}
+
+test "alike hubs are in order in any unit, even if the total rounds to 0" (seed: u32, grid: Bool) {
+  (length, weight) = each((1e-300, 1e300), (1e300, 1e-300), (1e-200, 1e-200), (5e-324, 1e17))
+  Case { problem, customers } = rescaled(made_alike(without_start(seed, grid), 0), length, weight)
+  found = hubs.serve_best_effort(problem, customers)
+  expect_fair(problem, customers, found)
+  expect found.placement.positions == sorted(found.placement.positions)
 }

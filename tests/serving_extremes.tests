@@ -5,7 +5,7 @@ import random
 import ./service_rules { expect_fair, expect_from_start }
 import ./serving_any { Case, any_case, best_saving }
 
-fn rescaled(case: Case, length: F64, weight: F64) -> Case {
+pub fn rescaled(case: Case, length: F64, weight: F64) -> Case {
   problem = Problem {
     points: case.problem.points.map(point => point.map(x => x * length)),
     hub_count: case.problem.hub_count,
