@@ -14,7 +14,7 @@
 8. No customer has a choice nearer than the one that serves it, beyond rounding.
 9. With customers, the total is the true cost of the positions and the service that I'm given, and is never worse than my start.
 10. The same input always gives the same numbers to the hubs.
-11. With a start, the hubs keep my numbers, and the answer owes nothing to numbering by position.
+11. With a start, the hubs keep my numbers, and numbering by position changes nothing in the answer.
 
 ## Other rules
 These seven are limits that the owner has settled:
@@ -59,5 +59,5 @@ On numbering the hubs by position, which is done when there are customers and no
 - With an empty list of customers nothing is shared out, so the answer is `place`'s, with its numbers.
 - 0 and -0 are the same coordinate.
 - A link of weight 0, a link from a hub to itself and the list of a customer of weight 0 cost nothing, so they hold no hub to its number.
-- Any rise in the total counts against the whole order, even one that's too small to show in it. Only the order in which hubs in the same place keep their own order is tried.
+- Any rise in the total counts against the whole order, even one that's too small to show in it. In that order, hubs in the same place keep the order that they had, and no other is tried.
 - A customer that's equally near two hubs goes to the first listed by the new numbers. If that changes its hub, or the new numbers give links other ends or open a move, the search goes on, which counts as sharing out again. If `max_rounds` allows no more of that, the hubs are still renumbered but stay where they are, so `serve` may fail for the gap or the move that's left.

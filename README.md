@@ -68,7 +68,7 @@ fn main() {
     Customer { point: 6 },
   ])
 
-  // [point(0), hub(0), hub(0), hub(0), hub(1), hub(1)], from [[20, 0], [0, 40]], for 17
+  // [point(0), hub(1), hub(1), hub(1), hub(0), hub(0)], from [[0, 40], [20, 0]], for 17
   Console.print("{service.served_by.filter_map(server => server)}")
   Console.print("{service.placement.positions.filter_map(position => position)}")
   Console.print("{service.placement.total}")
@@ -85,6 +85,14 @@ A `Customer` is at one of the problem's points, and costs its `weight` (1 by def
 
 `max_rounds` applies to each placing of the hubs, and also caps how often customers are shared out again. Thousands of customers can take a few hundred sharings.
 
+### How the hubs are numbered
+With customers and no `start`, `serve` and `serve_best_effort` number the hubs from west to east, so that scenarios can be compared side by side. Hub 0 has the lowest first coordinate. Where first coordinates are exactly equal, the second decides, and so on. Undetermined hubs come last. `served_by` and the pulls go by these numbers, and so do your links and lists of choices.
+
+**Links and lists that tell hubs apart can keep them out of that order.** If only hub 0 is linked to a plant in the east, or it's an eastern customer's only choice, then the western site can't be called hub 0 for free. Whenever the whole order would raise the total, or leave a link or a customer without a hub, only hubs that are alike are put in order, among the numbers that they have. Two hubs are alike if they have the same links with the same weights, and each customer that has a weight may use both or neither.
+
+With a `start`, the numbers are your own. So they are in `place` and the other calls that take no customers.
+
+### How long it takes
 These times are for one core, with customers scattered at random in the plane. test/five_thousand_customers.stet measures those with 5,000 customers and 20 hubs. The time grows at least with the square of the number of customers.
 
 | Customers | Hubs | | Time |
@@ -100,7 +108,7 @@ These times are for one core, with customers scattered at random in the plane. t
 ## How it works
 Each round moves all the hubs to the averages of their neighbors, weighted by weight over distance (Weiszfeld's method). Lengths are softened by a shrinking amount, so that hubs can leave a point or each other, and a landing step puts them exactly there when they belong there. A Newton correction for taut links speeds the averaging up. The gap is worked out from the pulls, by code that trusts nothing about the search.
 
-With customers, it places the hubs and sends each customer to its nearest choice, in turn. Every few turns, and whenever nothing changes, it prices every move and makes the best one.
+With customers, it places the hubs and sends each customer to its nearest choice, in turn. Every few turns, and whenever nothing changes, it prices every move and makes the best one. The hubs are numbered at the end, and the search only goes on if that changes a link or opens a move.
 
 As a guide, one core places a lone hub among a million points in 4 s, a tree or chain of 10,000 hubs in under 1 s, and a 100 by 100 grid of hubs in 6 s, all in the plane. If every hub is linked to most others, the time grows with the cube of their number, and 300 take 2 s. It grows as fast if each hub is linked to just a few others that are picked at random: 2,000 such hubs take 20 s, and 4,000 take over 2 minutes. An outlier adds a round or so for each factor of 10 in its distance, so one at 1e300 makes a search about 20 times slower.
 
@@ -114,7 +122,8 @@ These are about the calls that return. It isn't proved that a call ends, or that
 - `serve` and `serve_best_effort` fail with `Invalid` exactly when `place` would, or a customer has a missing point or choice, a bad weight or no choices. The reason names a fault that's really there.
 - What serves a customer is one of its choices and has a position. No other choice is nearer, and none that's listed before it is as near. A customer is unserved only if none of its choices has a position. The claim shares the code's arithmetic for one distance.
 - Their `total` is the total of the positions and the service that you get, and a hub has no position exactly when no chain of links and customers with a weight joins it to a fixed point. The same arithmetic is shared as for `place`.
-- Each placing is given your options, and customers are shared out again at most `max_rounds` times, or once if that's 0 and there's no `start`.
+- Each placing is given your options, and customers are shared out again at most `max_rounds` times, or once if that's 0 and there's no `start`. Numbering the hubs isn't counted, though it can hand a customer to another hub.
+- With customers and no `start`, two hubs are in order from west to east, with an undetermined one last, if no link names either and each list of choices has both or neither. That other hubs are in order is only tested. With a `start`, hubs are never renumbered.
 - `serve` returns what `serve_best_effort` does. It fails with `:gap_too_wide` only if that one's gap isn't within the tolerance, and with `:move_left` only if you gave `max_rounds` and the search for a move finds one.
 
 ## What's checked on every call
@@ -135,6 +144,7 @@ That no layout has a total under `total - gap` is **not proved**, since it rests
 - That a lone hub ends exactly on a point whose weight outweighs the pull of the rest by 1e-12 of their weight or more, however close the other points are and in any unit, and that linked hubs land exactly when a link has strength to spare.
 - That no pull exceeds its link's weight by more than rounding, that the pulls cancel at each hub, and that they follow their links. No claim on a `Placement` says anything about its pulls. NOTES.md lists the cases in which they can be off.
 - That no move is left when `serve` returns. The tests try every move on small generated problems, with a model of their own.
-- That the gap and the pulls of a `Service` are those of its sharing.
+- That the gap and the pulls of a `Service` are those of its sharing, under the hubs' final numbers.
+- That all alike hubs are in order, that the others are too unless it would cost more, and that the same input gives the same numbers.
 - That groups of hubs get the same answers together as they would apart.
 - That outliers up to 1e308, extreme units and arbitrary numbers give an honest answer or a refusal, and no panic.
