@@ -1,6 +1,7 @@
 // Checks a service against the rules, with plain arithmetic and none of the package's own.
 
 import hubs { Customer, End, Link, Problem, Service }
+import math
 import ./rules { expect_honest, norm }
 
 pub type Layout = List<List<F64>?>
@@ -17,7 +18,24 @@ pub fn length_of(problem: Problem, layout: Layout, from: End, to: End) -> F64? {
   })
 
   [a, b] = ends else return none
-  norm(List.filled_by(a.size, k => b[k] - a[k]))
+  rounded_distance(a, b)
+}
+
+// `norm` may be off in its last digit, which would make ties of choices that aren't equally near.
+// This corrects it by what its square misses, in a unit in which no square overflows.
+fn rounded_distance(a: [F64], b: [F64]) -> F64 {
+  rough = norm(List.filled_by(a.size, k => b[k] - a[k]))
+  if rough == 0.0 or not rough.is_finite() { return rough }
+
+  (root, power) = rough.frexp()
+  var misses: List<F64> = [-(root * root), -root.mul_add(root, -(root * root))]
+  for k in 0..a.size {
+    step = (b[k] - a[k]).ldexp(-power)
+    lost = math.exact_sum([b[k], -a[k], -(b[k] - a[k])]).ldexp(-power)
+    misses += [step * step, step.mul_add(step, -(step * step)), 2.0 * step * lost]
+  }
+
+  (root + math.exact_sum(misses) / (2.0 * root)).ldexp(power)
 }
 
 // The problem that a service's placement is for.

@@ -92,3 +92,17 @@ test "the totals never rise when ties are rounded" (seed: u32) {
   expect_fair(problem, customers, found)
   expect_from_start(problem, customers, found)
 }
+
+test "a chain counts in the start's total if it's a customer's nearest by the last digit" {
+  far = 6.0 * 0.1
+  problem = Problem {
+    points: [[far, 0.5]],
+    hub_count: 3,
+    links: [Link { from: :hub(1), to: :hub(2) }],
+    start: [[0.2, far], [0.5, -0.9], [0.5, 0.1]],
+  }
+
+  found = hubs.serve(problem, [Customer { point: 0 }])
+  expect found.placement.totals[0].is_near(1.0 + (0.17).sqrt(), 1e-15)
+  expect_from_start(problem, [Customer { point: 0 }], found)
+}
