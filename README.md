@@ -113,24 +113,34 @@ With customers, it places the hubs and sends each customer to its nearest choice
 As a guide, one core places a lone hub among a million points in 4 s, a tree or chain of 10,000 hubs in under 1 s, and a 100 by 100 grid of hubs in 6 s, all in the plane. If every hub is linked to most others, the time grows with the cube of their number, and 300 take 2 s. It grows as fast if each hub is linked to just a few others that are picked at random: 2,000 such hubs take 20 s, and 4,000 take over 2 minutes. An outlier adds a round or so for each factor of 10 in its distance, so one at 1e300 makes a search about 20 times slower.
 
 ## What's proved
-These are about the calls that return. It isn't proved that a call ends, or that it never panics.
-- `place` and `place_best_effort` fail with `Invalid` exactly when the input is bad: a number that isn't finite, a negative weight, a missing hub or point, sizes that don't match, or a tolerance outside 0 to 1. The reason names a fault that's really there. When they fail with `:too_large` is only tested.
-- In any placement that they return, a hub has no position exactly when no chain of links with a weight joins it to a fixed point, and `undetermined()` lists just those hubs.
-- `total` is the total of the positions that you get, and if you gave a `start`, the first of `totals` is the total of that. Each link counts once, with your weight and your points, however the hubs fall into groups. The claim shares the code's arithmetic for one distance and for a sum, whose accuracy is only tested.
-- Each group's search is given your `max_rounds`, and takes no more rounds than that. That it doesn't give up sooner is only tested.
-- `place` returns the placement that `place_best_effort` does, and fails with `:gap_too_wide` only if that one's gap isn't within the tolerance. When `median` succeeds, it returns the hub that `place` finds for `lone_hub`, which links it to each of your points by that point's weight.
-- `serve` and `serve_best_effort` fail with `Invalid` exactly when `place` would, or a customer has a missing point or choice, a bad weight or no choices. The reason names a fault that's really there.
-- What serves a customer is one of its choices and has a position. No other choice is nearer, and none that's listed before it is as near. A customer is unserved only if none of its choices has a position. The claim shares the code's arithmetic for one distance.
-- Their `total` is the total of the positions and the service that you get, and a hub has no position exactly when no chain of links and customers with a weight joins it to a fixed point. The same arithmetic is shared as for `place`.
-- Each placing is given your options, and customers are shared out again at most `max_rounds` times, or once if that's 0 and there's no `start`. Numbering the hubs isn't counted, though it can hand a customer to another hub.
-- With customers and no `start`, two hubs are in order from west to east, with an undetermined one last, if no link names either and each list of choices has both or neither. That other hubs are in order is only tested. With a `start`, hubs are never renumbered.
-- `serve` returns what `serve_best_effort` does. It fails with `:gap_too_wide` only if that one's gap isn't within the tolerance, and with `:move_left` only if you gave `max_rounds` and the search for a move finds one.
+These rules have three limits in common:
+- They're about calls that return. It isn't proved that a call ends, or that it never panics.
+- Any of the calls that search may fail with `:too_large`. That they only do so on overflow is only tested.
+- Distances and sums are as the package rounds them. Their accuracy is only tested.
+
+For `place` and `place_best_effort`:
+- They fail with `Invalid` exactly when the input is bad: a number that isn't finite, a negative weight, a missing hub or point, sizes that don't match, or a tolerance outside 0 to 1. The reason names a fault that's really there.
+- A hub has no position exactly when no chain of links with a weight joins it to a fixed point, and `undetermined()` lists just those hubs.
+- `total` is the total of the positions that you get. If you gave a `start`, the first of `totals` is the total of that. Each link counts once, except that links among undetermined hubs don't count.
+- The search for each group of linked hubs takes at most `max_rounds` rounds. That it doesn't give up sooner is only tested.
+- `place` returns what `place_best_effort` does, and fails with `:gap_too_wide` only if that answer's gap isn't within the tolerance.
+- When `median` succeeds, it returns where `place` puts one hub that's linked to each of your points by that point's weight.
+
+For `serve` and `serve_best_effort`:
+- They fail with `Invalid` exactly when `place` would, or a customer has a missing point or choice, a bad weight or no choices. The reason names a fault that's really there.
+- Each customer is served by the nearest of its choices that have a position, and by the first listed in a tie. It's unserved only if none of them has a position.
+- `total` is the total of the positions and the service that you get.
+- A hub has no position exactly when no chain of links and customers with a weight joins it to a fixed point.
+- Each placing of the hubs uses your options. Customers are shared out again at most `max_rounds` times, or once if that's 0 and there's no `start`. Numbering the hubs may hand a customer to another hub, and that isn't counted.
+- With customers and no `start`, hubs are numbered from west to east, with undetermined ones last. That's proved of any two hubs that no link names, if each list of choices has both or neither. For other hubs it's only tested.
+- With a `start`, that numbering is skipped. The search can still move a hub far from its start, or swap two hubs.
+- `serve` returns what `serve_best_effort` does. It fails with `:gap_too_wide` only if that answer's gap isn't within the tolerance, and with `:move_left` only if you gave `max_rounds` and the search still finds a move.
 
 ## What's checked on every call
 It's proved that these checks can't be skipped.
-- `totals` never rises and ends with `total`, so the answer is never worse than your `start`. A step that would raise its group's total is refused. The sum of the groups' totals is checked again at the end, and a rise there would be a panic.
-- `place` and `serve` return only if `gap` is within the tolerance.
-- With customers too, `totals` never rises and ends with `total`. If you gave a `start`, it begins with the total of that, with each customer at its nearest choice. If the answer all but ties with your start and its total rounds higher, the first of `totals` is rounded up to it. A rise of over 1e-14 of the total, beyond underflow, would be a panic.
+- `totals` never rises and ends with `total`, so the answer is never worse than your `start`. A step that would raise the total of its group of linked hubs is refused. If the sum over all the groups still rose, the call would panic.
+- `place` and `serve` return only if `gap` is within the tolerance. That `gap` itself is true is only tested, as the next section says.
+- With customers, `totals` leaves out any step that would make it rise, and ends with `total`. If you gave a `start`, it begins with the total of that, with each customer at its nearest choice. If rounding puts the answer a hair above your start, the first of `totals` is rounded up to match. If it were above by over 1e-14 of the total, beyond underflow, the call would panic.
 - Every customer that has a weight is served.
 - `serve` returns only if the search for a move finds none. That it finds every move is only tested.
 
@@ -148,3 +158,5 @@ That no layout has a total under `total - gap` is **not proved**, since it rests
 - That all alike hubs are in order, that the others are too unless it would cost more, and that the same input gives the same numbers.
 - That groups of hubs get the same answers together as they would apart.
 - That outliers up to 1e308, extreme units and arbitrary numbers give an honest answer or a refusal, and no panic.
+
+`serve` is known to break three of these in cases that the tests miss, which REVIEWS.md gives. Beside a very far outlier or a near copy of a point, a lone hub can miss the point that holds it. Linked hubs can be out of order when the right order costs exactly the same. And with coordinates near 1e-320, a call may never return.
