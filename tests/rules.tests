@@ -104,3 +104,30 @@ pub fn expect_taut(problem: Problem, found: Placement) {
     expect norm(miss) <= link.weight * (1e-9 + rounding)
   }
 }
+
+// Each hub that has no link to another is exactly on any point that outweighs the rest of its links.
+pub fn expect_held(problem: Problem, found: Placement) {
+  for hub, position in found.positions {
+    var points = List<List<F64>>(), weights = List<F64>(), is_lone = true
+    for link in problem.links {
+      if link.weight == 0.0 or (link.from == :hub(hub)) == (link.to == :hub(hub)) { continue }
+      match if link.from == :hub(hub) { link.to } else { link.from } {
+        :hub(_) => is_lone = false
+        :point(point) => {
+          points.push(problem.points[point])
+          weights.push(link.weight)
+        }
+      }
+    }
+
+    if not is_lone { continue }
+    for point in points {
+      var own = 0.0, rest = 0.0
+      for i, weight in weights {
+        if points[i] == point { own += weight } else { rest += weight }
+      }
+
+      if own > pull_on_last(points + [point], weights) + 1e-12 * rest { expect position == point }
+    }
+  }
+}

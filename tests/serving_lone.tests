@@ -1,7 +1,11 @@
 // The lone hub's rule, for the sharing and the numbers that `serve` returns.
 
 import hubs { Customer, Link, Problem }
+import random
+import ./rules { expect_held }
+import ./service_rules { expect_fair, expect_from_start, linked }
 import ./serving { served }
+import ./serving_any { Case, any_case, best_saving }
 
 // Each hub has a link to point 0.
 fn tied_to_a_plant(points: List<List<F64>>, weights: [F64]) -> Problem {
@@ -38,4 +42,53 @@ test "nor does a near copy of that point" {
   for hub, position in found.placement.positions {
     if found.served_by.count(server => server == :hub(hub)) <= 1 { expect position == points[0] }
   }
+}
+
+// What makes distances from two hubs round alike.
+type Blur = outlier | near_copies
+
+fn blurred(edit rng: random.Rng, take case: Case, blur: Blur) -> Case {
+  edit points = case.problem.points
+  match blur {
+    :outlier => {
+      far = [1e16, 1e17, 1e18, 1e32, 1e300][rng.below(5)]
+      points.push(points[0].map(_ => far * F64(rng.below(4) - 1)))
+      case.customers.push(Customer { point: points.size - 1, weight: F64(1 + rng.below(3)) })
+    }
+    :near_copies => for i in 0..points.size {
+      copied = if i > 0 and rng.chance(0.5) { points[rng.below(i)] } else { points[i] }
+
+      // The 0.3 gives a coordinate of 0 a last digit to change.
+      points[i] = copied.map(x => (x + 0.3) * (1.0 + F64.epsilon() * F64(rng.below(3))) - 0.3)
+    }
+  }
+
+  case
+}
+
+// With small whole weights, a hub often has places that tie, and so passes other hubs for free.
+fn around_a_plant(edit rng: random.Rng) -> Case {
+  points = List.filled_by(3 + rng.below(2), _ => List.filled_by(2, _ => F64(rng.below(8))))
+  customers = weighing(List.filled_by(points.size - 1, _ => F64(1 + rng.below(3))))
+  weights = List.filled_by(2 + rng.below(2), _ => if rng.chance(0.9) { 3.0 } else { 2.0 })
+  Case { problem: tied_to_a_plant(points, weights), customers }
+}
+
+fn expect_rules(case: Case) {
+  found = hubs.serve(case.problem, case.customers)
+  expect_held(linked(case.problem, case.customers, found.served_by), found.placement)
+  expect_fair(case.problem, case.customers, found)
+  expect_from_start(case.problem, case.customers, found)
+  expect best_saving(case, found.placement.positions) <= (1e-9 + 1e-14) * found.placement.total
+}
+
+test "each lone hub is on the point that holds it, whatever rounding blurs" (seed: u32) {
+  var rng = random.new(Int(seed) * 4 + each(0..4))
+  case = around_a_plant(edit rng)
+  expect_rules(blurred(edit rng, case, each(Blur.all)))
+}
+
+test "so it is among any links and lists, with or without a start" (seed: u32, grid: Bool) {
+  var rng = random.new(seed)
+  expect_rules(blurred(edit rng, any_case(seed, grid), each(Blur.all)))
 }
