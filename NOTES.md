@@ -1,13 +1,13 @@
 # Notes
 
 ## Open questions
-- The ticket numbers all the hubs by position when there's no start. But links and lists of choices name hubs by number, so that can clash with rules 1, 2, 5, 8 and 9: a hub that's tied to a plant, or is a customer's only choice, can't take another's place for free. The rules win here. The whole order is used unless it would raise the total, or leave a link or a customer without a hub. Then only hubs that are alike trade numbers, so an undetermined hub may not come last. Is that enough, or should the answer also list the hubs from west to east?
+None.
 
 ## Rules that always hold
 1. No accepted step raises the total, so the answer is never worse than the layout that I started with.
 2. The total that I'm given is the total of the positions that I'm given.
 3. Nobody can save more than the gap, wherever they put the hubs: no layout's exact total is under `total - gap`.
-4. A lone hub is exactly on a fixed point when that point's weight outweighs the combined pull of the rest.
+4. A lone hub is exactly on a fixed point when that point's weight outweighs the combined pull of the rest. With customers, that's for the sharing and the numbers that I'm given.
 5. A hub is reported as undetermined exactly when no chain of links joins it to a fixed point.
 6. No link pulls harder than its weight, and the pulls on each hub cancel once it has settled.
 7. Input that makes no sense is refused with its reason, and never turns into a position.
@@ -49,8 +49,9 @@ On serving customers, where every rule above holds of the problem with a link fo
 - A customer of weight 0 anchors nothing and has no pull, but a hub may be put on its point.
 - An undetermined hub can be put on a customer's point, and takes along the hubs chained to it. It isn't swapped.
 - A move has to save over 4e-15 of the total, even if the tolerance is smaller. An outlier that makes the total huge can so leave nearer hubs in a poor layout, though their customers are still at their nearest choices.
-- Two choices are equally near if their distances round to the same F64.
-- A move counts as sharing the customers out again. When `max_rounds` allows no more of that, the last placing is dropped if it would bring a customer nearer to another choice. The gap and the pulls are then still that placing's, so the pulls may not follow their links. The same happens if rounding brings the search back to a sharing with no saving.
+- Two choices are equally near if their distances round to the same F64, with one exception below.
+- A move counts as sharing the customers out again. When `max_rounds` allows no more of that, the last placing is dropped if it would bring a customer nearer to another choice. The gap and the pulls are then still that placing's, so the pulls may not follow their links. The same can happen to linked hubs if rounding brings the search back to a sharing with no saving.
+- If that would leave a lone hub away from its best place, the search goes on, and exact distances decide between choices that round alike. Hubs that aren't alike then only trade numbers to save over 4e-15 of the total.
 - If the gap is too wide and a move is left too, the failure is `:gap_too_wide`.
 - Without a `start`, the first sharing comes from putting each hub in turn on the costliest customer that may use it. The first total and `:too_large` go by that sharing.
 - A step that rounding makes costlier than an earlier one, or cheaper than the last, is left out of `totals`.
@@ -59,5 +60,6 @@ On numbering the hubs by position, which is done when there are customers and no
 - With an empty list of customers nothing is shared out, so the answer is `place`'s, with its numbers.
 - 0 and -0 are the same coordinate.
 - A link of weight 0, a link from a hub to itself and the list of a customer of weight 0 cost nothing, so they hold no hub to its number.
+- The whole order is used unless it would raise the total, or leave a link or a customer without a hub. Then only hubs that are alike trade numbers, so an undetermined hub may not come last. The owner has settled that this is enough.
 - Any rise in the total counts against the whole order, even one that's too small to show in it. In that order, hubs in the same place keep the order that they had, and no other is tried.
 - A customer that's equally near two hubs goes to the first listed by the new numbers. If that changes its hub, or the new numbers give links other ends or open a move, the search goes on, which counts as sharing out again. If `max_rounds` allows no more of that, the hubs are still renumbered but stay where they are, so `serve` may fail for the gap or the move that's left.

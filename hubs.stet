@@ -103,7 +103,8 @@ pub fn place_best_effort(problem: Problem, options: Options = Options {}) -> Pla
 }
 
 // With :stay, the search only supplies the pulls and the gap, and the hubs are left at their start.
-type Motion = move | stay
+// With :save, so is each group that wouldn't surely save by moving.
+type Motion = move | save | stay
 
 fn solve(problem: Problem, options: Options, motion: Motion) -> Placement fails Invalid | Unsolved {
   claim (fails Invalid) == not is_sound(problem, options)
@@ -132,11 +133,14 @@ fn solve(problem: Problem, options: Options, motion: Motion) -> Placement fails 
     descent = Descent.new(take group.network, take group.start)
     if not descent.total().is_finite() { fail Unsolved.too_large }
 
-    unmoved = if motion is :stay { some(copy descent) } else { none }
+    unmoved = if motion is :move { none } else { some(copy descent) }
 
     // Half the tolerance leaves room for rounding when the groups are added up.
     found = search(descent, options.tolerance / 2.0, options.max_rounds)
-    kept = unmoved else found.descent
+    is_saving = motion is :save
+      and unmoved is some(start)
+      and start.network.surely_falls(start.layout, found.descent.layout)
+    kept = if is_saving { found.descent } else { unmoved else found.descent }
     positions.set_rows(group.hubs, kept.layout)
     spec layouts = layouts + [kept.layout]
     for index, source in group.sources {

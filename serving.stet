@@ -6,7 +6,7 @@ import ./solver/matching
 import ./solver/moves
 import ./solver/numbering
 import ./solver/seeding
-import ./solver/sharing { Layout, links_of, share_out }
+import ./solver/sharing { Layout, Ties, links_of, share_out }
 
 pub data Service {
   // What serves each customer. It's none only for one of weight 0 whose choices are all
@@ -130,6 +130,7 @@ fn alternate(problem: Problem, customers: [Customer], options: Options) -> Endin
   var linked = with_links(problem, links_of(customers, first_served_by))
   spec first_linked = linked
   var totals = List<F64>(), visits = Visits {}, upsets = Visits {}, resharings = 0
+  var ties: Ties = :rounded, motion: Motion = :move
   loop {
     invariant extends(linked, problem, customers.size)
     invariant starting_at.calls.size == resharings and (resharings == 0) == totals.is_empty()
@@ -145,48 +146,57 @@ fn alternate(problem: Problem, customers: [Customer], options: Options) -> Endin
 
     invariant if resharings > 0 { is_first_total(totals[0], problem, customers) }
 
-    var placement = placed(linked, options, :move)
-    var served_by = share_out(problem, customers, placement.positions)
+    var placement = placed(linked, options, motion)
+    var served_by = share_out(problem, customers, placement.positions, ties)
     is_at_limit = options.max_rounds is some(limit) and resharings >= limit
-    is_repeat = not visits.add(linked, placement.total)
+    is_repeat = ties is :rounded and not visits.add(linked, placement.total)
 
     // If the customers can't follow the hubs any more, the hubs stay where they're the nearest.
     // Without a start, the first sharing is only a guess, and there's nowhere for them to stay.
     is_final = (is_at_limit or is_repeat) and linked.start is not none
-    if is_final and not has_links(linked, links_of(customers, served_by)) {
+    has_stayed = is_final and not has_links(linked, links_of(customers, served_by))
+    if has_stayed {
       placement = placed(linked, options, :stay)
-      served_by = share_out(problem, customers, placement.positions)
+      served_by = share_out(problem, customers, placement.positions, ties)
     }
 
     prove if resharings == 0 { is_first_total(placement.totals[0], problem, customers) } by {
       starts_truly(problem, customers, linked, first_served_by, placement)
     }
 
-    var next = placement.positions
+    var moved: Layout? = none
     if has_links(linked, links_of(customers, served_by)) {
-      var moved = if is_at_limit {
-        none
-      } else {
-        moves.improved(problem, customers, next, options.tolerance)
+      if not is_at_limit {
+        moved = moves.improved(problem, customers, placement.positions, options.tolerance)
       }
 
       if moved is none {
-        change = renumber(problem, customers, options, edit linked, edit placement)
-        next = placement.positions
+        change = renumber(problem, customers, options, ties, edit linked, edit placement)
         if change is not :nothing {
-          served_by = share_out(problem, customers, next)
+          served_by = share_out(problem, customers, placement.positions, ties)
           if not has_links(linked, links_of(customers, served_by)) {
             panic("the customers were shared out for the new numbers")
           }
         }
 
         if is_at_limit or change is not :nothing {
-          moved = moves.improved(problem, customers, next, options.tolerance)
+          moved = moves.improved(problem, customers, placement.positions, options.tolerance)
         }
 
         // New links need a new placing. If that only leads back to them, it has nothing to save.
-        is_upset = change is :links and upsets.add(linked, placement.total)
-        if is_at_limit or (moved is none and not is_upset) {
+        is_upset = change is :links and (ties is :exact or upsets.add(linked, placement.total))
+        var is_done = moved is none and not is_upset
+
+        // Breaking off a circle can strand a hub. With exact ties and only sure savings, each step
+        // that moves a hub lowers the true total, so the search can go on and never comes round.
+        if is_done
+            and not is_at_limit
+            and (has_stayed or change is :links)
+            and is_stranded(linked, placement, options) {
+          (ties, motion, is_done) = (:exact, :save, false)
+        }
+
+        if is_at_limit or is_done {
           spec first = (totals + placement.totals)[0]
           prove is_first_total(first, problem, customers)
           prove is_linked(linked, problem, customers, served_by)
@@ -196,18 +206,30 @@ fn alternate(problem: Problem, customers: [Customer], options: Options) -> Endin
           return Ending { service, is_move_left: moved is not none }
         }
       }
-
-      next = moved else next
     } else if is_final {
       panic("the customers were shared out for the layout that the hubs stayed in")
     } else if (resharings + 1) % rounds_between_looks == 0 {
-      next = moves.improved(problem, customers, next, options.tolerance, :quick) else next
+      moved = moves.improved(problem, customers, placement.positions, options.tolerance, :quick)
     }
 
+    // A move was priced with rounded ties, which may decide whether a chain is left empty.
+    if moved is not none { ties = :rounded }
     totals += placement.totals
-    linked = starting_at(problem, customers, next)
+    linked = starting_at(problem, customers, moved else placement.positions, ties)
     resharings += 1
   }
+}
+
+// Says whether a lone hub that has stayed at its start would surely save by being placed again.
+fn is_stranded(linked: Problem, placement: Placement, options: Options) -> Bool fails Unsolved {
+  var positions = placed(linked, options, :save).positions
+  for link in linked.links {
+    if not link.is_idle() and link.from is :hub(a) and link.to is :hub(b) {
+      for hub in [a, b] { positions[hub] = placement.positions[hub] }
+    }
+  }
+
+  positions != placement.positions
 }
 
 // What numbering the hubs has changed. The links change if a customer that's equally near two hubs
@@ -219,6 +241,7 @@ fn renumber(
   problem: Problem,
   customers: [Customer],
   options: Options,
+  ties: Ties,
   edit linked: Problem,
   edit placement: Placement,
 ) -> Change fails Unsolved {
@@ -241,12 +264,12 @@ fn renumber(
 
   // This only goes round again if a hub has lost its last customer, and so has to come last.
   var change: Change = :nothing
-  while numbering.new_order(problem, customers, placement.positions) is some(order) {
+  while numbering.new_order(problem, customers, placement.positions, ties) is some(order) {
     invariant extends(linked, problem, customers.size) and is_placement_of(linked, placement)
     invariant identical(placement.totals[0], (old placement).totals[0])
 
     positions = order.map(hub => placement.positions[hub])
-    before = replace(edit linked, linked_at(problem, customers, positions))
+    before = replace(edit linked, linked_at(problem, customers, positions, ties))
     problems.recheck(linked)
     if matching.sources_of(linked, before, order) is some(sources) {
       pulls = sources.map(source => {
@@ -285,13 +308,14 @@ fn has_links(linked: Problem, added: [Link]) -> Bool {
 }
 
 // Shares the customers out again, for another placing. `max_rounds` caps these calls.
-fn starting_at(problem: Problem, customers: [Customer], layout: Layout) -> Problem {
-  linked_at(problem, customers, layout)
+fn starting_at(problem: Problem, customers: [Customer], layout: Layout, ties: Ties) -> Problem {
+  linked_at(problem, customers, layout, ties)
 }
 
 // Returns the problem of placing the hubs from `layout`, with each customer at its nearest choice.
-fn linked_at(problem: Problem, customers: [Customer], layout: Layout) -> Problem {
-  var linked = with_links(problem, links_of(customers, share_out(problem, customers, layout)))
+fn linked_at(problem: Problem, customers: [Customer], layout: Layout, ties: Ties) -> Problem {
+  served_by = share_out(problem, customers, layout, ties)
+  var linked = with_links(problem, links_of(customers, served_by))
 
   // A hub with no position serves nobody, so it stays undetermined and its start isn't used.
   linked.start = layout.map(position => position else List.filled(problem.dimension(), 0.0))
@@ -349,13 +373,18 @@ spec fn is_true_service(problem: Problem, customers: [Customer], service: Servic
   placement = service.placement
   is_anchored = placement.positions.map(position => position is not none)
   layout = placement.positions.map(position => position else [])
-  sharing.are_nearest(service.served_by, problem, customers, placement.positions)
-    and never_rises(placement)
-    and any linked: Problem {
-      is_linked(linked, problem, customers, service.served_by)
-        and groups.marks_chains(linked, is_anchored)
-        and sums.is_total(placement.total, linked, is_anchored, layout)
-    }
+  is_fair(problem, customers, service) and never_rises(placement) and any linked: Problem {
+    is_linked(linked, problem, customers, service.served_by)
+      and groups.marks_chains(linked, is_anchored)
+      and sums.is_total(placement.total, linked, is_anchored, layout)
+  }
+}
+
+// Rounded distances say which choice is the nearest, or else exact ones settle their ties.
+spec fn is_fair(problem: Problem, customers: [Customer], service: Service) -> Bool {
+  layout = service.placement.positions
+  sharing.are_nearest(service.served_by, problem, customers, layout, :rounded)
+    or sharing.are_nearest(service.served_by, problem, customers, layout, :exact)
 }
 
 proof fn starts_truly(
@@ -366,7 +395,13 @@ proof fn starts_truly(
   placement: Placement,
 ) {
   require if problem.start is some(start) {
-    sharing.are_nearest(served_by, problem, customers, start.map(position => some(position)))
+    sharing.are_nearest(
+      served_by,
+      problem,
+      customers,
+      start.map(position => some(position)),
+      :rounded,
+    )
   }
 
   require is_linked(linked, problem, customers, served_by)
@@ -384,7 +419,7 @@ proof fn ends_truly(
 ) {
   spec placement = service.placement
 
-  require sharing.are_nearest(service.served_by, problem, customers, placement.positions)
+  require is_fair(problem, customers, service)
   require is_linked(linked, problem, customers, service.served_by)
   require is_placement_of(linked, placement) and never_rises(placement)
   require is_first_total(first, problem, customers)
@@ -428,7 +463,13 @@ spec fn is_first_total(total: F64, problem: Problem, customers: [Customer]) -> B
   any served_by: List<End?> {
     any linked: Problem {
       any is_anchored: List<Bool> {
-        sharing.are_nearest(served_by, problem, customers, start.map(position => some(position)))
+        sharing.are_nearest(
+          served_by,
+          problem,
+          customers,
+          start.map(position => some(position)),
+          :rounded,
+        )
           and is_linked(linked, problem, customers, served_by)
           and groups.marks_chains(linked, is_anchored)
           and sums.is_total(total, linked, is_anchored, start)

@@ -105,6 +105,24 @@ pub fn Network.rise(self, before: Vectors, after: Vectors) -> F64 {
   rise.value()
 }
 
+// Says whether the total falls by more than rounding in `rise` could account for. Putting a lone
+// hub on a point that outweighs the rest always does.
+pub fn Network.surely_falls(self, before: Vectors, after: Vectors) -> Bool {
+  moves =
+    List.filled_by(before.count, node => precise.distance(before.at(node), after.at(node)).high)
+
+  // In this unit of weight, the longest move's saving can't underflow.
+  power = -@heaviest_weight().frexp().1 - largest(moves).frexp().1 / 2
+  links = @links.map(link => Link { ..link, weight: max(link.weight.ldexp(power), 5e-324) })
+  work = links.sum(link => {
+    is_closed =
+      before.at(link.from) == before.at(link.to) and after.at(link.from) == after.at(link.to)
+    if is_closed { 0.0 } else { link.weight * (moves[link.from] + moves[link.to]) }
+  })
+
+  Network { ..self, links }.rise(before, after) < -1e-13 * work
+}
+
 // Sets `out` to how the link's span changes when the hubs move. `moves` has a vector for each hub.
 pub fn Link.set_stretch(self, edit out: [F64], moves: Vectors) {
   if @to < moves.count {

@@ -59,3 +59,15 @@ test "the rise is right for lengths that are a few of the smallest F64" (
   network = Network { hub_count: 1, links: [Link { from: 0, to: 1, weight: 1e300 }] }
   expect network.rise(first, second).is_near(network.total(second) - network.total(first), 1e-34)
 }
+
+test "a fall is sure if a point wins by 1e-12, but not if it's a tie, in any unit" {
+  (length, weight) = (each(5e-324, 1.0, 1e300), each(1e-300, 1.0))
+  (margin, is_sure) = each((1e-12, true), (1e-15, false), (0.0, false), (-1e-12, false))
+  links = [
+    Link { from: 0, to: 1, weight: weight * (1.0 + margin) },
+    Link { from: 0, to: 2, weight },
+  ]
+  before = Vectors.of([[length], [0.0], [1e305]], 1)
+  after = Vectors.of([[0.0], [0.0], [1e305]], 1)
+  expect Network { hub_count: 1, links }.surely_falls(before, after) == is_sure
+}

@@ -5,10 +5,15 @@ import ./customers { Customer }
 import ./orders
 import ./precise
 import ./problem { End, Problem, key_of }
-import ./sharing { Layout, links_of, position_of, share_out }
+import ./sharing { Layout, Ties, links_of, position_of, share_out }
 
 // Returns the hub that should get each number, or none if they all keep the ones that they have.
-pub fn new_order(problem: Problem, customers: [Customer], layout: Layout) -> List<Int>? {
+pub fn new_order(
+  problem: Problem,
+  customers: [Customer],
+  layout: Layout,
+  ties: Ties = :rounded,
+) -> List<Int>? {
   claim if result is some(order) { orders.is_order(order, layout.size) }
   claim if result is none { has_free_hubs_in_order(problem, customers, layout) }
 
@@ -18,7 +23,10 @@ pub fn new_order(problem: Problem, customers: [Customer], layout: Layout) -> Lis
 
   // Links and lists name hubs by number, so the same places in another order may cost more.
   sorted = order.map(hub => layout[hub])
-  if order != unchanged and not costs_more(problem, customers, sorted, layout) { return order }
+  if order != unchanged and not costs_more(problem, customers, sorted, layout, ties) {
+    return order
+  }
+
   order_among_alike(problem, customers, layout)
 }
 
@@ -77,11 +85,18 @@ fn comes_before(position: List<F64>?, other: List<F64>?) -> Bool {
 }
 
 // The costs are set against each other exactly, since an outlier could hide the difference between
-// two totals.
-fn costs_more(problem: Problem, customers: [Customer], layout: Layout, than: Layout) -> Bool {
+// two totals. But each is rounded, so where ties have to be exact, only a clear saving will do.
+fn costs_more(
+  problem: Problem,
+  customers: [Customer],
+  layout: Layout,
+  than: Layout,
+  ties: Ties,
+) -> Bool {
   costs = costs_of(problem, customers, layout) else return true
   others = costs_of(problem, customers, than) else panic("the search found that layout")
-  terms = costs + others.map(((cost, power)) => (-cost, power))
+  share = if ties is :exact { 1.0 - 4e-15 } else { 1.0 }
+  terms = costs + others.map(((cost, power)) => (-share * cost, power))
   top = terms.map(((_, power)) => power).max() else return false
   math.exact_sum(terms.map(((cost, power)) => cost.ldexp(power - top))) > 0.0
 }

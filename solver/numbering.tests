@@ -95,3 +95,12 @@ test "hubs that aren't alike trade numbers if that costs no more, in any unit" {
   problem = Problem { points: [[0.0]], hub_count: 2, links }
   expect new_order(problem, [], [at(9.0 * length), at(4.0 * length)]) == order
 }
+
+test "with exact ties, hubs that aren't alike only trade numbers for a clear saving" {
+  tied = Problem { ..road, hub_count: 2, links: [Link { from: :hub(0), to: :point(0) }] }
+  layout: Layout = [at(10.0), at(4.0)]
+  expect new_order(tied, [], layout, :exact) == [1, 0]
+
+  far = Problem { ..tied, points: [[1e18]] }
+  expect new_order(far, [], layout) == [1, 0] and new_order(far, [], layout, :exact) is none
+}

@@ -1,6 +1,8 @@
 // Sums and distances with about twice the digits of an F64. Near the best layout a step saves less
 // than plain arithmetic would lose, and the total would seem to go up and down at random.
 
+import big { Integer }
+
 // The number high + low, where low holds what rounding left out of high.
 pub data Wide { high: F64 = 0.0, low: F64 = 0.0 }
 
@@ -94,6 +96,22 @@ pub fn distance(from: [F64], to: [F64], factor: F64 = 1.0) -> Wide {
   root = squares.high.sqrt()
   rest = ((-root).mul_add(root, squares.high) + squares.low) / (2.0 * root)
   Wide { high: root * (factor / scale), low: rest * (factor / scale) }
+}
+
+// Returns the square of the distance with no rounding at all, as a whole number of a tiny unit.
+pub fn exact_square(from: [F64], to: [F64]) -> Integer {
+  require from.size == to.size
+
+  var squares = Integer.from_int(0)
+  for k, x in to { squares = squares.add(whole(x).sub(whole(from[k])).pow(2)) }
+  squares
+}
+
+// Returns x times 2^1127.
+fn whole(x: F64) -> Integer {
+  (fraction, power) = x.frexp()
+  digits = Integer.from_float(fraction.ldexp(53)) else panic("coordinates are finite")
+  digits.shl(power + 1074)
 }
 
 const large = (1.0).ldexp(300)

@@ -41,3 +41,11 @@ test "a cost's tiny terms keep all their digits when a plain one cancels them" {
   cost.add_change(1.0, 1.0, -1.0)
   expect cost.value() == (1.0).ldexp(-60)
 }
+
+test "exact squares compare as those of whole numbers do, in any unit" (a: [i8; 2], b: [i8; 2]) {
+  unit = (1.0).ldexp(each(-1074, 0, 1000))
+  [first, second] = [a, b].map(to => exact_square([unit, 0.0], to.map(x => F64(x) * unit)))
+    else panic("there are two")
+  squares = [a, b].map(to => (Int(to[0]) - 1).pow(2) + Int(to[1]).pow(2))
+  expect first.compare(second) == (squares[0] - squares[1]).sign()
+}

@@ -35,6 +35,16 @@ test "so are distances that would round to the same tiny number" {
   expect nearest(problem, layout, Customer { point: 0 }) == :hub(1)
 }
 
+test "exact ties go to the first listed, and distances that only round alike to the nearer" {
+  far = each(1e18, 1e300)
+  problem = Problem { ..road, points: [[far, far]] }
+  customers = [Customer { point: 0 }]
+  layout: Layout = [some([0.0, 0.0]), some([5e-324, 0.0]), some([0.0, 5e-324])]
+  expect share_out(problem, customers, layout) == [some(:hub(0))]
+  expect share_out(problem, customers, layout, :exact) == [some(:hub(1))]
+  expect share_out(problem, customers, [none, none, none], :exact) == [none]
+}
+
 test "each customer is linked from what serves it, unless it has no weight" {
   customers = [Customer { point: 2, weight: 3.0 }, Customer { point: 1, weight: 0.0 }]
   expect links_of(customers, [some(:hub(1)), each(some(End.hub(0)), none)]) == [

@@ -105,7 +105,8 @@ pub fn expect_taut(problem: Problem, found: Placement) {
   }
 }
 
-// Each hub that has no link to another is exactly on any point that outweighs the rest of its links.
+// Each hub that has no link to another is exactly on any point that outweighs the rest of its
+// links.
 pub fn expect_held(problem: Problem, found: Placement) {
   for hub, position in found.positions {
     var points = List<List<F64>>(), weights = List<F64>(), is_lone = true
