@@ -106,3 +106,17 @@ test "a chain counts in the start's total if it's a customer's nearest by the la
   expect found.placement.totals[0].is_near(1.0 + (0.17).sqrt(), 1e-15)
   expect_from_start(problem, [Customer { point: 0 }], found)
 }
+
+test "a call with tiny coordinates ends, in both forms" {
+  problem = Problem {
+    points: [[8e-320, -3e-320], [-6e-320, -7e-320], [9e-320, 1e-320]],
+    hub_count: 2,
+    links: [Link { from: :hub(0), to: :hub(1) }],
+  }
+
+  customers = [Customer { point: 0 }, Customer { point: 1, weight: 3.0 }, Customer { point: 2 }]
+  expect hubs.serve(problem, customers) fails Unsolved.gap_too_wide
+  found = hubs.serve_best_effort(problem, customers)
+  expect_fair(problem, customers, found)
+  expect found.placement.undetermined().is_empty() and found.placement.total < 1.9e-319
+}
