@@ -2,6 +2,7 @@
 
 import hubs { Customer, Link, Options, Problem, Unsolved }
 import random
+import ../solver/moves
 import ./service_rules { expect_fair, expect_from_start }
 import ./serving_any { Case, any_case, best_saving }
 
@@ -119,4 +120,29 @@ test "a call with tiny coordinates ends, in both forms" {
   found = hubs.serve_best_effort(problem, customers)
   expect_fair(problem, customers, found)
   expect found.placement.undetermined().is_empty() and found.placement.total < 1.9e-319
+}
+
+// Hubs in a chain, and customers on a grid whose step is `length`.
+fn on_a_small_grid(seed: u32, side: Int, length: F64, weight: F64) -> Case {
+  var rng = random.new(seed)
+  points = List.filled_by(3 + rng.below(4), _ => List.filled_by(2, _ => F64(rng.below(side))))
+  links = List.filled_by(1 + rng.below(3), hub => {
+    Link { from: :hub(hub), to: :hub(hub + 1), weight: 0.3 + rng.float() }
+  })
+
+  customers =
+    List.filled_by(points.size, point => Customer { point, weight: 0.5 + 2.0 * rng.float() })
+  rescaled(
+    Case { problem: Problem { points, hub_count: links.size + 1, links }, customers },
+    length,
+    weight,
+  )
+}
+
+test "every call ends with no move left, however few digits there are" (seed: u32) {
+  (length, weight) = each((5e-324, 1.0), (5e-324, 1e-100), (1e-322, 1e-3), (5e-324, 5e-324))
+  Case { problem, customers } = on_a_small_grid(seed, each(4, 6, 30), length, weight)
+  found = hubs.serve_best_effort(problem, customers)
+  expect_fair(problem, customers, found, pull_grain: 5e-324)
+  expect moves.improved(problem, customers, found.placement.positions, 1e-9) is none
 }
