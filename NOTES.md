@@ -15,6 +15,7 @@ None.
 9. With customers, the total is the true cost of the positions and the service that I'm given, and is never worse than my start.
 10. The same input always gives the same numbers to the hubs.
 11. With a start, the hubs keep my numbers, and numbering by position changes nothing in the answer.
+12. Every call ends, however small the coordinates are.
 
 ## Other rules
 These seven are limits that the owner has settled:

@@ -129,7 +129,8 @@ fn alternate(problem: Problem, customers: [Customer], options: Options) -> Endin
   first_served_by = share_out(problem, customers, first_layout)
   var linked = with_links(problem, links_of(customers, first_served_by))
   spec first_linked = linked
-  var totals = List<F64>(), visits = Visits {}, upsets = Visits {}, resharings = 0
+  var totals = List<F64>(), resharings = 0
+  var visits = Visits {}, upsets = Visits {}, departures = Visits {}
   var ties: Ties = :rounded, motion: Motion = :move
   loop {
     invariant extends(linked, problem, customers.size)
@@ -212,8 +213,14 @@ fn alternate(problem: Problem, customers: [Customer], options: Options) -> Endin
       moved = moves.improved(problem, customers, placement.positions, options.tolerance, :quick)
     }
 
-    // A move was priced with rounded ties, which may decide whether a chain is left empty.
-    if moved is not none { ties = :rounded }
+    if moved is not none {
+      // The move was priced with rounded ties, which may decide whether a chain is left empty.
+      ties = :rounded
+
+      // A placing can't see a rise that's too small for an F64, and so may keep undoing a move.
+      if not departures.add(linked, placement.total) { motion = :save }
+    }
+
     totals += placement.totals
     linked = starting_at(problem, customers, moved else placement.positions, ties)
     resharings += 1
