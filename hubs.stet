@@ -238,11 +238,27 @@ pub fn lone_hub(points: [List<F64>], weights: List<F64>? = none) -> Problem fail
 // It's none if no point has any weight.
 pub fn median(points: [List<F64>], weights: List<F64>? = none) -> List<F64>?
     fails Invalid | Unsolved {
+  claim never fails Unsolved.gap_too_wide
+  claim never fails Unsolved.move_left
+  claim if succeeds and result is some(position) {
+    every k, x in position { is_within_range(x, points, weights, k) }
+  }
+
   claim if succeeds {
     identical(result, place(lone_hub(points, weights)).positions[0])
   }
 
   place(lone_hub(points, weights)).positions[0]
+}
+
+// Among the points that have a weight, coordinate k is neither always above x nor always below it.
+spec fn is_within_range(x: F64, points: [List<F64>], weights: List<F64>?, k: Int) -> Bool {
+  (any i, point in points { has_weight(weights, i) and point.get(k) is some(low) and not x < low })
+    and any i, point in points { has_weight(weights, i) and point.get(k) is some(high) and not x > high }
+}
+
+spec fn has_weight(weights: List<F64>?, point: Int) -> Bool {
+  if weights is some(given) { given.get(point) is some(weight) and weight > 0.0 }
 }
 
 // Returns total - floor, rounded up. Rounding to the nearest could promise a higher floor.
