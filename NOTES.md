@@ -16,6 +16,7 @@ None.
 10. The same input always gives the same numbers to the hubs.
 11. With a start, the hubs keep my numbers, and numbering by position changes nothing in the answer.
 12. Every call ends, however small the coordinates are.
+13. The median of sound readings fails only on overflow, and each of its coordinates is within the range of the readings that have a weight.
 
 ## Other rules
 These seven are limits that the owner has settled:

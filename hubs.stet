@@ -235,7 +235,8 @@ pub fn lone_hub(points: [List<F64>], weights: List<F64>? = none) -> Problem fail
 }
 
 // Returns the geometric median: the place with the least total weighted distance to the points.
-// It's none if no point has any weight.
+// It's none if no point has any weight. If an F64 has too few digits for that place, it's the best
+// that was found. Sound input only fails with :too_large.
 pub fn median(points: [List<F64>], weights: List<F64>? = none) -> List<F64>?
     fails Invalid | Unsolved {
   claim never fails Unsolved.gap_too_wide
@@ -245,16 +246,52 @@ pub fn median(points: [List<F64>], weights: List<F64>? = none) -> List<F64>?
   }
 
   claim if succeeds {
-    identical(result, place(lone_hub(points, weights)).positions[0])
+    found = place_best_effort(lone_hub(points, weights)).positions[0]
+    (result is none) == (found is none)
+      and if result is some(position) and found is some(best) {
+        position.size == best.size and every k, x in best {
+          if is_within_range(x, points, weights, k) { identical(position[k], x) }
+        }
+      }
   }
 
-  place(lone_hub(points, weights)).positions[0]
+  var position = try place_best_effort(lone_hub(points, weights)).positions[0]
+
+  // Rounding could leave a coordinate just out of range, where it's further from every point.
+  for k in 0..position.size { position[k] = brought_in(position[k], points, weights, k) }
+  position
+}
+
+// Returns the nearest number to x in the range of coordinate k of the points that have a weight.
+fn brought_in(x: F64, points: [List<F64>], weights: List<F64>?, k: Size) -> F64 {
+  claim is_within_range(result, points, weights, k)
+  claim if is_within_range(x, points, weights, k) { identical(result, x) }
+
+  var values = List<F64>()
+  for i, point in points {
+    invariant every done in 0..i {
+      if has_weight(weights, done) {
+        any value in values { identical(points[done].get(k), some(value)) }
+      }
+    }
+
+    if weights is some(given) and not given[i] > 0.0 { continue }
+    values.push(point[k])
+  }
+
+  if values.all(value => x < value) { return values.min() else panic("some point has a weight") }
+  if values.all(value => x > value) { return values.max() else panic("some point has a weight") }
+  x
 }
 
 // Among the points that have a weight, coordinate k is neither always above x nor always below it.
 spec fn is_within_range(x: F64, points: [List<F64>], weights: List<F64>?, k: Int) -> Bool {
-  (any i, point in points { has_weight(weights, i) and point.get(k) is some(low) and not x < low })
-    and any i, point in points { has_weight(weights, i) and point.get(k) is some(high) and not x > high }
+  (any i, point in points {
+    has_weight(weights, i) and point.get(k) is some(low) and not x < low
+  })
+    and any i, point in points {
+      has_weight(weights, i) and point.get(k) is some(high) and not x > high
+    }
 }
 
 spec fn has_weight(weights: List<F64>?, point: Int) -> Bool {
