@@ -1,0 +1,53 @@
+// Times problems that differ only in how they're put. Each may take just a few times as long as its
+// plain twin. They have the owner's 2,000 scattered customers and 200 hubs.
+
+import hubs { Customer, End, Problem, Service }
+
+const hub_count = 200
+const few = 5
+
+data Run { service: Service, taken: Duration }
+
+fn scattered(count: Size) -> Problem {
+  var x = 1, coordinates = List<F64>()
+  for _ in 0..2 * count {
+    x = x * 48271 % 2147483647
+    coordinates.push(F64(x % 1000))
+  }
+
+  points = List.filled_by(count, i => copy coordinates[2 * i..2 * i + 2])
+  Problem { points, hub_count, links: [] }
+}
+
+fn run(problem: Problem, choices: fn(Int) -> List<End>?) -> Run {
+  customers =
+    List.filled_by(problem.points.size, point => Customer { point, choices: choices(point) })
+  began = Clock.monotonic()
+  service = hubs.serve(problem, customers)
+  Run { service, taken: Clock.monotonic() - began }
+}
+
+fn Run.total(self) -> F64 { @service.placement.total }
+
+fn Run.keeps_up(self, name: Str, twin: Run) -> Bool {
+  times = [self, twin].map(one => one.taken.float_seconds().to_fixed(1))
+  Console.print("{name}: {times[0]} s against {times[1]} s, for a total of {@total().to_fixed(2)}")
+  @taken <= twin.taken * few
+}
+
+fn lists_keep_up(problem: Problem) -> Bool {
+  all_hubs = List.filled_by(hub_count, hub => End.hub(hub))
+  plain = run(problem, _ => none)
+  listed = run(problem, _ => all_hubs)
+  with_depot = run(problem, _ => [End.point(0)][..] + all_hubs)
+  not [
+    listed.keeps_up("listing all the hubs", plain),
+    listed.service == plain.service and listed.total().is_near(43699.13, 0.005),
+    with_depot.keeps_up("listing a depot too", plain),
+    with_depot.total().is_near(43648.60, 0.005),
+  ].has(false)
+}
+
+fn main() -> u8 {
+  if lists_keep_up(scattered(2_000)) { 0 } else { 1 }
+}
