@@ -1,7 +1,8 @@
 // Times problems that differ only in how they're put. Each may take just a few times as long as its
-// plain twin. They have the owner's 2,000 scattered customers and 200 hubs.
+// plain twin. They have 200 hubs, and the owner's scattered customers.
 
 import hubs { Customer, End, Problem, Service }
+import random
 
 const hub_count = 200
 const few = 5
@@ -48,6 +49,24 @@ fn lists_keep_up(problem: Problem) -> Bool {
   ].has(false)
 }
 
+// Each customer has a list of its own, in any order, which may leave out some hubs or repeat them.
+fn any_lists_keep_up(problem: Problem) -> Bool {
+  plain = run(problem, _ => none)
+  var rng = random.new(1)
+  not [hub_count - 10, hub_count - 1, hub_count, hub_count + 50]
+    .map(size => {
+      listed = run(problem, _ => {
+        var all_hubs = List.filled_by(hub_count, hub => End.hub(hub))
+        rng.shuffle(edit all_hubs)
+        List.filled_by(size, at => all_hubs[at % hub_count])
+      })
+
+      listed.keeps_up("shuffled lists of {size}", plain)
+    })
+    .has(false)
+}
+
 fn main() -> u8 {
-  if lists_keep_up(scattered(2_000)) { 0 } else { 1 }
+  are_in_time = [lists_keep_up(scattered(2_000)), any_lists_keep_up(scattered(600))]
+  if are_in_time.has(false) { 1 } else { 0 }
 }
