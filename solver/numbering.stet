@@ -35,6 +35,9 @@ fn order_among_alike(problem: Problem, customers: [Customer], layout: Layout) ->
   claim if result is some(order) { orders.is_order(order, layout.size) }
   claim if result is none { has_free_hubs_in_order(problem, customers, layout) }
 
+  // Working out the roles takes long if there are many lists.
+  if is_in_order(layout) { return none }
+
   listing = customers.filter(customer => customer.weight > 0.0 and customer.choices is not none)
   roles = List.filled_by(layout.size, hub => role_of(problem, listing, hub))
   var order = List.filled_by(layout.size, hub => hub), is_changed = false
@@ -74,6 +77,14 @@ fn order_among_alike(problem: Problem, customers: [Customer], layout: Layout) ->
   }
 
   if is_changed { order } else { none }
+}
+
+fn is_in_order(layout: Layout) -> Bool {
+  for b, position in layout {
+    if layout[..b].any(earlier => comes_before(position, earlier)) { return false }
+  }
+
+  true
 }
 
 fn comes_before(position: List<F64>?, other: List<F64>?) -> Bool {

@@ -1,8 +1,9 @@
 // Spreads the hubs over the customers, to get a first sharing when the caller gave no start.
 
+import bitset { BitSet }
 import ./customers { Customer }
 import ./precise
-import ./problem { Problem }
+import ./problem { End, Problem }
 import ./sharing { Layout, nearest, position_of }
 
 // Puts each hub in turn on the costliest customer that may use it. One that nothing serves yet
@@ -15,8 +16,9 @@ pub fn spread(problem: Problem, customers: [Customer]) -> Layout {
     cost_from(problem, customer, position_of(problem, layout, depot) else panic("it's a point"))
   })
 
+  lists = paying.map(customer => customer.choices.map(choices => hubs_among(choices)))
   for hub in 0..problem.hub_count {
-    users = List.filled_by(paying.size, i => i).filter(i => paying[i].may_use(hub))
+    users = List.filled_by(paying.size, i => i).filter(i => lists[i]?.has(hub) else true)
     costliest = users.max_by(i => (costs[i], paying[i].weight)) else continue
     site = problem.points[paying[costliest].point]
     layout[hub] = site
@@ -26,6 +28,15 @@ pub fn spread(problem: Problem, customers: [Customer]) -> Layout {
   }
 
   layout
+}
+
+fn hubs_among(choices: [End]) -> BitSet {
+  var hubs = BitSet.new()
+  for choice in choices {
+    if choice is :hub(hub) { hubs.add(hub) }
+  }
+
+  hubs
 }
 
 fn cost_from(problem: Problem, customer: Customer, site: [F64]) -> F64 {

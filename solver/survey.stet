@@ -3,6 +3,7 @@
 // It's enough to know each customer's nearest and second nearest choice, so one pass over the
 // customers prices the move of every hub to one site (Whitaker's fast interchange).
 
+import bitset { BitSet }
 import ./customers { Customer }
 import ./groups
 import ./precise
@@ -16,7 +17,7 @@ pub type Survey {
   standings: List<Standing>,
   // For each hub, the problem's own links to it.
   tethers: List<List<Tether>>,
-  // For each hub, the standings of the customers that have it on a list.
+  // For each hub, the standings of the customers that have it on a list, and may feel its swap.
   listers: List<List<Size>>,
   // Hubs that move as one have the same leader. Those are the undetermined ones in a chain.
   pub readonly leaders: List<Size>,
@@ -30,7 +31,7 @@ data Standing {
   length: F64,
   fallback: F64,
   // The leaders of the hubs on its list, if it has one.
-  listed: List<Size>?,
+  listed: BitSet?,
 }
 
 // A link as one of its hubs sees it.
@@ -61,7 +62,14 @@ pub fn Survey.new(problem: Problem, customers: [Customer], layout: Layout) -> Su
   standings = paying.map(customer => standing_of(problem, layout, leaders, customer))
   var listers = List.filled(problem.hub_count, List<Size>())
   for i, standing in standings {
-    for leader in standing.listed else [] { listers[leader].push(i) }
+    listed = standing.listed else continue
+
+    // Unless a hub that it can't use is nearer than its own, only a swap of its own matters to it.
+    if is_tempted(layout, problem.points[paying[i].point], standing.length, listed) {
+      for leader in listed.iter() { listers[leader].push(i) }
+    } else if standing.hub is some(hub) {
+      listers[hub].push(i)
+    }
   }
 
   Survey {
@@ -75,9 +83,9 @@ pub fn Survey.new(problem: Problem, customers: [Customer], layout: Layout) -> Su
 
 fn standing_of(problem: Problem, layout: Layout, leaders: [Size], customer: Customer) -> Standing {
   server = nearest(problem, layout, customer) else panic("a customer with a weight is served")
-  var length = F64.infinity(), fallback = F64.infinity(), listed = List<Size>()
+  var length = F64.infinity(), fallback = F64.infinity(), listed = BitSet.new()
   for choice in customer.all_choices(problem) {
-    if customer.choices is not none and choice is :hub(hub) { listed.push_unique(leaders[hub]) }
+    if customer.choices is not none and choice is :hub(hub) { listed.add(leaders[hub]) }
     position = position_of(problem, layout, choice) else continue
     far = distance(problem.points[customer.point], position)
     if choice == server { length = far } else { fallback = min(fallback, far) }
@@ -92,6 +100,16 @@ fn standing_of(problem: Problem, layout: Layout, leaders: [Size], customer: Cust
   }
 }
 
+fn is_tempted(layout: Layout, home: [F64], length: F64, listed: BitSet) -> Bool {
+  for hub, position in layout {
+    if not listed.has(hub) and position is some(site) and distance(home, site) < length {
+      return true
+    }
+  }
+
+  false
+}
+
 // Returns what each hub would save by going to `site`. One that has a leader goes with it.
 pub fn Survey.savings_at(self, site: [F64]) -> List<F64> {
   var savings = List.filled(@leaders.size, 0.0), for_any_hub = 0.0
@@ -100,7 +118,7 @@ pub fn Survey.savings_at(self, site: [F64]) -> List<F64> {
     if length < standing.length {
       saving = standing.weight * (standing.length - length)
       if standing.listed is some(leaders) {
-        for leader in leaders { savings[leader] += saving }
+        for leader in leaders.iter() { savings[leader] += saving }
       } else {
         for_any_hub += saving
       }
