@@ -1,7 +1,7 @@
 // Times problems that differ only in how they're put. Each may take just a few times as long as its
 // plain twin. They have 200 hubs, and the owner's scattered customers.
 
-import hubs { Customer, End, Problem, Service }
+import hubs { Customer, End, Link, Problem, Service }
 import random
 
 const hub_count = 200
@@ -66,7 +66,33 @@ fn any_lists_keep_up(problem: Problem) -> Bool {
     .has(false)
 }
 
+// Links the hubs in chains of `size`. The twin also ties each chain to point 0, all but for free.
+fn in_chains(problem: Problem, size: Size, weight: F64) -> (Run, Run) {
+  var links = problem.links, ties = List<Link>()
+  for hub in 0..hub_count {
+    if hub % size == 0 {
+      ties.push(Link { from: :hub(hub), to: :point(0), weight: 1e-6 })
+    } else {
+      links.push(Link { from: :hub(hub - 1), to: :hub(hub), weight })
+    }
+  }
+
+  (
+    run(Problem { ..problem, links }, _ => none),
+    run(Problem { ..problem, links: links + ties }, _ => none),
+  )
+}
+
+fn pairs_keep_up(problem: Problem) -> Bool {
+  (paired, twin) = in_chains(problem, 2, 1.0)
+  paired.keeps_up("pairs of hubs", twin) and paired.total() < 50159.425
+}
+
 fn main() -> u8 {
-  are_in_time = [lists_keep_up(scattered(2_000)), any_lists_keep_up(scattered(600))]
+  are_in_time = [
+    lists_keep_up(scattered(2_000)),
+    any_lists_keep_up(scattered(600)),
+    pairs_keep_up(scattered(2_000)),
+  ]
   if are_in_time.has(false) { 1 } else { 0 }
 }
