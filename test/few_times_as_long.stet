@@ -7,6 +7,9 @@ import random
 const hub_count = 200
 const few = 5
 
+// A shorter time than this is mostly noise.
+const shortest = 300ms
+
 data Run { service: Service, taken: Duration }
 
 fn scattered(count: Size) -> Problem {
@@ -33,7 +36,7 @@ fn Run.total(self) -> F64 { @service.placement.total }
 fn Run.keeps_up(self, name: Str, twin: Run) -> Bool {
   times = [self, twin].map(one => one.taken.float_seconds().to_fixed(1))
   Console.print("{name}: {times[0]} s against {times[1]} s, for a total of {@total().to_fixed(2)}")
-  @taken <= twin.taken * few
+  @taken <= max(twin.taken, shortest) * few
 }
 
 fn lists_keep_up(problem: Problem) -> Bool {
@@ -67,8 +70,8 @@ fn any_lists_keep_up(problem: Problem) -> Bool {
 }
 
 // Links the hubs in chains of `size`. The twin also ties each chain to point 0, all but for free.
-fn in_chains(problem: Problem, size: Size, weight: F64) -> (Run, Run) {
-  var links = problem.links, ties = List<Link>()
+fn in_chains(problem: Problem, size: Size, weight: F64, others: [Link]) -> (Run, Run) {
+  var links = copy others, ties = List<Link>()
   for hub in 0..hub_count {
     if hub % size == 0 {
       ties.push(Link { from: :hub(hub), to: :point(0), weight: 1e-6 })
@@ -84,8 +87,19 @@ fn in_chains(problem: Problem, size: Size, weight: F64) -> (Run, Run) {
 }
 
 fn pairs_keep_up(problem: Problem) -> Bool {
-  (paired, twin) = in_chains(problem, 2, 1.0)
+  (paired, twin) = in_chains(problem, 2, 1.0, [])
   paired.keeps_up("pairs of hubs", twin) and paired.total() < 50159.425
+}
+
+// Light links leave a chain stretched out, and heavy ones close it up. Some hubs may have plants.
+fn any_chains_keep_up(problem: Problem) -> Bool {
+  to_plants = List.filled_by(40, i => Link { from: :hub(3 * i), to: :point(i), weight: 0.5 })
+  not [(2, 50.0, 0), (2, 50.0, 40), (2, 2.0, 0), (3, 1.0, 0)]
+    .map(((size, weight, plants)) => {
+      (chained, twin) = in_chains(problem, size, weight, to_plants[..plants])
+      chained.keeps_up("chains of {size}, with links of {weight} and {plants} plants", twin)
+    })
+    .has(false)
 }
 
 fn main() -> u8 {
@@ -93,6 +107,7 @@ fn main() -> u8 {
     lists_keep_up(scattered(2_000)),
     any_lists_keep_up(scattered(600)),
     pairs_keep_up(scattered(2_000)),
+    any_chains_keep_up(scattered(600)),
   ]
   if are_in_time.has(false) { 1 } else { 0 }
 }
