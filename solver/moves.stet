@@ -1,10 +1,10 @@
 // Looks for a way out of a layout in which each hub is already at its best for its own customers.
 
-import ./chains
+import ./chains { Chains, Risk }
 import ./customers { Customer }
 import ./groups
 import ./precise { Cost }
-import ./problem { Link, Problem, makes_sense, recheck }
+import ./problem { End, Link, Problem, makes_sense, recheck }
 import ./sharing { Layout, links_of, position_of, share_out }
 import ./survey { Survey }
 
@@ -63,7 +63,7 @@ fn improved_on(
   }
 
   if effort is :quick { return none }
-  by_emptying_a_chain(survey, problem, customers, layout, goal)
+  by_emptying_a_chain(survey, problem, customers, layout, total, goal)
 }
 
 fn most_promising(
@@ -92,36 +92,75 @@ fn most_promising(
 }
 
 // A chain that only its customers anchor becomes undetermined once they've all left, and its links
-// then cost nothing. The survey doesn't see that, so this tries each move that could empty one.
+// then cost nothing. The survey doesn't see that, so this tries each move that may pay if it does.
 fn by_emptying_a_chain(
   survey: Survey,
   problem: Problem,
   customers: [Customer],
   layout: Layout,
+  total: F64,
   goal: F64,
 ) -> Layout? {
   proved require makes_sense(problem)
 
-  loose = chains.loose_chains(problem, customers, layout)
-  if loose.is_empty() { return none }
+  chains = try Chains.of(problem, customers, layout)
 
-  for hub in 0..problem.hub_count {
-    puts = customers.map(customer => Move.put(hub, customer.point))
-    swaps = List.filled_by(hub, other => Move.swap(hub, other))
-    for move in puts + swaps {
-      if move is :swap(a, b) and (layout[a] is none or layout[b] is none) { continue }
-      moved = made(move, survey, problem, layout)
-
-      // A chain with no length has no cost to lose, but in a swap the other hub may still gain.
-      may_save = loose.any(chain => {
-        (chain.has_length or move is :swap(_, _)) and chain.loses_its_customers(problem, moved)
-      })
-
-      if may_save and total_of(problem, customers, moved) < goal { return moved }
+  // Asking for only half of the saving leaves room for rounding in the survey.
+  var hopes = hopeful_moves(survey, chains, problem, customers, layout, (total - goal) / 2.0)
+  hopes.sort_by(hope => hope.hub)
+  for hope in hopes {
+    moved = made(hope.move, survey, problem, layout)
+    if chains.is_any_emptied(hope.risk, hope.sites, customers, moved)
+        and total_of(problem, customers, moved) < goal {
+      return moved
     }
   }
 
   none
+}
+
+// A move of `hub` that brings hubs to `sites`.
+data Hope { move: Move, hub: Size, sites: List<End>, risk: Risk }
+
+// Returns the moves that may save more than `enough` if they empty the chains that they put at
+// risk.
+fn hopeful_moves(
+  survey: Survey,
+  chains: Chains,
+  problem: Problem,
+  customers: [Customer],
+  layout: Layout,
+  enough: F64,
+) -> List<Hope> {
+  var hopes = List<Hope>()
+  for customer in customers {
+    sites = [End.point(customer.point)]
+    var savings = List<F64>()
+    for hub in 0..problem.hub_count {
+      risk = chains.risk([hub], sites)
+      if risk.cost == 0.0 { continue }
+      if savings.is_empty() { savings = survey.savings_at(problem.points[customer.point]) }
+      if chains.at_best(risk, hub, savings[hub]) + risk.cost <= enough { continue }
+      hopes.push(Hope { move: :put(hub, customer.point), hub, sites, risk })
+    }
+  }
+
+  // A chain with no length has no cost to lose, but in a swap the other hub may still gain.
+  for a, position in layout {
+    site_a = position else continue
+    for b in 0..a {
+      site_b = layout[b] else continue
+      sites = [End.hub(a), End.hub(b)]
+      risk = chains.risk([a, b], sites)
+      if risk.is_empty() { continue }
+      saving = chains.at_best(risk, a, survey.saving_in_swap(a, b, site_b))
+        + chains.at_best(risk, b, survey.saving_in_swap(b, a, site_a))
+      if saving + risk.cost <= enough { continue }
+      hopes.push(Hope { move: :swap(a, b), hub: a, sites, risk })
+    }
+  }
+
+  hopes
 }
 
 // Returns the layout after the move.

@@ -154,9 +154,12 @@ fn Tether.saving_at(self, site: [F64]) -> F64 {
   @weight * (@length - distance(site, @far_position))
 }
 
+// Returns a bound on what `distance` gives for anything that's as near as `length`, or nearer.
+pub fn with_leeway(length: F64) -> F64 { length * (1.0 + 1e-12) + 1e-323 }
+
 // This is faster than precise.distance, and may be off in its last digits. It's infinite if it's
 // too large for an F64.
-fn distance(from: [F64], to: [F64]) -> F64 {
+pub fn distance(from: [F64], to: [F64]) -> F64 {
   require from.size == to.size
 
   var squares = 0.0
