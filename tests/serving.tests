@@ -232,3 +232,12 @@ test "case 8: twenty hubs that start together end with a town each" {
     expect (x - centers[i / 100][0]).hypot(y - centers[i / 100][1]) <= 1e-6
   }
 }
+
+test "an undetermined hub takes over from one that a customer needs elsewhere" {
+  start: List<List<F64>>? = each(none, some(line([0.0, 99.0])))
+  problem = Problem { points: line([0.0, 10.0]), hub_count: 2, links: [], start }
+  found = served(problem, [Customer { point: 0 }, Customer { point: 1, choices: [:hub(0)] }])
+  expect found.placement.positions == [at(10.0), at(0.0)] and found.placement.total == 0.0
+  expect found.served_by == [some(:hub(1)), some(:hub(0))]
+  if start is not none { expect found.placement.totals[0] == 10.0 }
+}
