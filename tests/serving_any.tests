@@ -57,12 +57,24 @@ pub fn best_saving(case: Case, layout: Layout) -> F64 {
   for hub, position in layout {
     is_chained = reached(problem, end => end == :hub(hub))
     for customer in customers {
+      site = problem.points[customer.point]
       moved = List.filled_by(layout.size, other => {
         is_moved = other == hub or (position is none and is_chained[other])
-        if is_moved { some(problem.points[customer.point]) } else { layout[other] }
+        if is_moved { some(site) } else { layout[other] }
       })
 
       most = max(most, total - total_of(problem, customers, moved))
+      for relieved, place in layout {
+        if position is not none or place is none { continue }
+        var relayed = List.filled_by(layout.size, other => if is_chained[other] {
+          place
+        } else {
+          layout[other]
+        })
+
+        relayed[relieved] = site
+        most = max(most, total - total_of(problem, customers, relayed))
+      }
     }
 
     for other in 0..hub {
@@ -89,8 +101,36 @@ test "the search ends with no move that saves more than the tolerance" (seed: u3
   expect best_saving(case, found.placement.positions) <= (tolerance + 1e-14) * found.placement.total
 }
 
+// More hubs, some of them chained, leave some undetermined and give chains few customers.
+fn with_spare_hubs(seed: u32, is_on_grid: Bool) -> Case {
+  var rng = random.new(seed), case = any_case(seed, is_on_grid)
+  edit problem = case.problem
+  for _ in 0..2 + rng.below(2) {
+    if rng.chance(0.5) {
+      from: End = :hub(rng.below(problem.hub_count))
+      problem.links.push(Link {
+        from,
+        to: :hub(problem.hub_count),
+        weight: 0.3 * any_weight(edit rng, is_on_grid),
+      })
+    }
+
+    problem.hub_count += 1
+    if edit problem.start is some(start) { start.push(problem.points[0].map(x => x + 20.0)) }
+  }
+
+  case
+}
+
+test "no move is left when there are hubs to spare" (seed: u32, grid: Bool) {
+  case = with_spare_hubs(seed, grid)
+  found = hubs.serve(case.problem, case.customers)
+  expect_rules(case, found)
+  expect best_saving(case, found.placement.positions) <= (1e-9 + 1e-14) * found.placement.total
+}
+
 test "the best move is found from any layout, however narrowly it counts" (seed: u32, grid: Bool) {
-  case = any_case(seed, grid)
+  case = if each(false, true) { with_spare_hubs(seed, grid) } else { any_case(seed, grid) }
   found = hubs.serve_best_effort(case.problem, case.customers, Options { max_rounds: 0 }).placement
   share = if found.total == 0.0 { 0.0 } else { best_saving(case, found.positions) / found.total }
   expect moves.improved(case.problem, case.customers, found.positions, share + 1e-12) is none
