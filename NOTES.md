@@ -49,7 +49,7 @@ On placing hubs:
 
 On serving customers, where every rule above holds of the problem with a link for each customer:
 - A customer of weight 0 anchors nothing and has no pull, but a hub may be put on its point.
-- An undetermined hub can be put on a customer's point, and takes along the hubs chained to it. It isn't swapped.
+- An undetermined hub can be put on a customer's point, or take another hub's place, and takes along the hubs chained to it. It isn't swapped.
 - A move has to save over 4e-15 of the total, even if the tolerance is smaller. An outlier that makes the total huge can so leave nearer hubs in a poor layout, though their customers are still at their nearest choices.
 - Two choices are equally near if their distances round to the same F64, with one exception below.
 - A move counts as sharing the customers out again. When `max_rounds` allows no more of that, the last placing is dropped if it would bring a customer nearer to another choice. The gap and the pulls are then still that placing's, so the pulls may not follow their links. The same can happen to linked hubs if rounding brings the search back to a sharing with no saving.

@@ -36,7 +36,7 @@ pub fn serve(problem: Problem, customers: [Customer], options: Options = Options
   }
 
   claim if succeeds {
-    moves.improved(problem, customers, result.placement.positions, options.tolerance) is none
+    not finds_move(problem, customers, result.placement.positions, options)
   }
 
   claim if succeeds {
@@ -50,8 +50,7 @@ pub fn serve(problem: Problem, customers: [Customer], options: Options = Options
 
   claim if fails Unsolved.move_left {
     found = serve_best_effort(problem, customers, options).placement
-    options.max_rounds is not none
-      and moves.improved(problem, customers, found.positions, options.tolerance) is not none
+    options.max_rounds is not none and finds_move(problem, customers, found.positions, options)
   }
 
   ending = alternate(problem, customers, options)
@@ -106,8 +105,7 @@ fn alternate(problem: Problem, customers: [Customer], options: Options) -> Endin
   claim never fails Unsolved.move_left
   claim if succeeds {
     positions = result.service.placement.positions
-    result.is_move_left
-      == (moves.improved(problem, customers, positions, options.tolerance) is not none)
+    result.is_move_left == finds_move(problem, customers, positions, options)
   }
 
   claim if succeeds and result.is_move_left { options.max_rounds is not none }
@@ -186,6 +184,13 @@ fn alternate(problem: Problem, customers: [Customer], options: Options) -> Endin
 
         // New links need a new placing. If that only leads back to them, it has nothing to save.
         is_upset = change is :links and (ties is :exact or upsets.add(linked, placement.total))
+
+        // A relay comes last, since the new numbers or links may leave no need for it.
+        if moved is none and (is_at_limit or not is_upset) {
+          moved =
+            moves.improved(problem, customers, placement.positions, options.tolerance, :relays)
+        }
+
         var is_done = moved is none and not is_upset
 
         // Breaking off a circle can strand a hub. With exact ties and only sure savings, each step
@@ -369,6 +374,16 @@ fn falling(totals: [F64], hub_count: Size) -> List<F64> {
 
 fn most_by_rounding(total: F64, hub_count: Size) -> F64 {
   total * (1.0 + 1e-14) + 1e-323 * F64(hub_count + 1)
+}
+
+spec fn finds_move(
+  problem: Problem,
+  customers: [Customer],
+  layout: Layout,
+  options: Options,
+) -> Bool {
+  moves.improved(problem, customers, layout, options.tolerance) is not none
+    or moves.improved(problem, customers, layout, options.tolerance, :relays) is not none
 }
 
 spec fn can_be_served(problem: Problem, customers: [Customer], options: Options) -> Bool {

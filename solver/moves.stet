@@ -4,18 +4,20 @@ import ./chains { Chains, Risk }
 import ./customers { Customer }
 import ./groups
 import ./precise { Cost }
-import ./problem { End, Link, Problem, makes_sense, recheck }
+import ./problem { End, Link, Problem, recheck }
 import ./sharing { Layout, links_of, position_of, share_out }
-import ./survey { Survey }
+import ./survey { Handover, Survey }
 
-// Puts a hub on one of the problem's points, or swaps the positions of two hubs.
-type Move = put(Size, Int) | swap(Size, Size)
+// Puts a hub on one of the problem's points, or swaps the positions of two hubs. In a relay, an
+// undetermined hub takes the place of another, which is put on a point.
+type Move = put(Size, Int) | swap(Size, Size) | relay(Size, Size, Int)
 
 // A smaller share of the total than this could be rounding, which would never end the search.
 const least_share = 4e-15
 
-// A quick look skips the rare moves that only pay by emptying a chain of hubs.
-pub type Effort = quick | thorough
+// A look is either for puts and swaps or for relays. A quick one skips the rare puts and swaps that
+// only pay by emptying a chain of hubs.
+pub type Scope = quick | thorough | relays
 
 // Returns the layout after a move that saves more than the tolerance's share of the total, if there
 // is one. The survey only proposes a move, and the totals decide.
@@ -24,11 +26,12 @@ pub fn improved(
   customers: [Customer],
   layout: Layout,
   tolerance: F64,
-  effort: Effort = :thorough,
+  scope: Scope = :thorough,
 ) -> Layout? {
+  if scope is :relays and layout.all(position => position is not none) { return none }
   total = total_of(problem, customers, layout)
   if total >= tiny_total {
-    return improved_on(total, problem, customers, layout, tolerance, effort)
+    return improved_on(total, problem, customers, layout, tolerance, scope)
   }
 
   // Savings this small would lose their digits, so they're worked out in a smaller unit of weight.
@@ -37,7 +40,7 @@ pub fn improved(
   heavy_customers =
     customers.map(customer => Customer { ..customer, weight: magnified(customer.weight) })
   heavy_total = total_of(heavy_problem, heavy_customers, layout)
-  improved_on(heavy_total, heavy_problem, heavy_customers, layout, tolerance, effort)
+  improved_on(heavy_total, heavy_problem, heavy_customers, layout, tolerance, scope)
 }
 
 const tiny_total = (1.0).ldexp(-800)
@@ -52,38 +55,73 @@ fn improved_on(
   customers: [Customer],
   layout: Layout,
   tolerance: F64,
-  effort: Effort,
+  scope: Scope,
 ) -> Layout? {
+  if total == 0.0 { return none }
   recheck(problem)
   goal = total - max(tolerance, least_share) * total
-  survey = Survey.new(problem, customers, layout)
-  if most_promising(survey, problem, customers, layout) is some(move) {
-    moved = made(move, survey, problem, layout)
-    if total_of(problem, customers, moved) < goal { return moved }
+  look = Look {
+    problem,
+    customers,
+    layout,
+    survey: Survey.new(problem, customers, layout),
+    goal,
+    enough: (total - goal) / 2.0,
   }
 
-  if effort is :quick { return none }
-  by_emptying_a_chain(survey, problem, customers, layout, total, goal)
+  if scope is :relays { look.by_relay() } else { look.by_put_or_swap(scope) }
 }
 
-fn most_promising(
-  survey: Survey,
-  problem: Problem,
+// One look for a move that takes the total under `goal`.
+type Look {
+  problem: read Problem,
   customers: [Customer],
-  layout: Layout,
-) -> Move? {
+  layout: read Layout,
+  survey: Survey,
+  goal: F64,
+  // Half of the saving that's needed, which leaves room for rounding in the survey.
+  enough: F64,
+}
+
+fn Look.by_put_or_swap(self, scope: Scope) -> Layout? {
+  if @best_put_or_swap() is some(move) and @tried(move) is some(moved) { return moved }
+  if scope is :quick { return none }
+  chains = try @chains()
+  @first_to_pay(chains, @hopeful_puts_and_swaps(chains))
+}
+
+fn Look.by_relay(self) -> Layout? {
+  handovers = @survey.handovers(@layout)
+  if handovers.all(list => list.is_empty()) { return none }
+  if @best_relay(handovers) is some(move) and @tried(move) is some(moved) { return moved }
+  chains = try @chains()
+  @first_to_pay(chains, @hopeful_relays(chains, handovers))
+}
+
+fn Look.chains(self) -> Chains? {
+  recheck(@problem)
+  Chains.of(@problem, @customers, @layout)
+}
+
+// Returns the layout after the move, if that meets the goal.
+fn Look.tried(self, move: Move) -> Layout? {
+  moved = @made(move)
+  if total_of(@problem, @customers, moved) < @goal { moved } else { none }
+}
+
+fn Look.best_put_or_swap(self) -> Move? {
   var best: Move? = none, most = 0.0
-  for customer in customers {
-    for hub, saving in survey.savings_at(problem.points[customer.point]) {
+  for customer in @customers {
+    for hub, saving in @survey.savings_at(@problem.points[customer.point]) {
       if saving > most { (best, most) = (:put(hub, customer.point), saving) }
     }
   }
 
-  for a, position in layout {
+  for a, position in @layout {
     site_a = position else continue
     for b in 0..a {
-      site_b = layout[b] else continue
-      saving = survey.saving_in_swap(a, b, site_b) + survey.saving_in_swap(b, a, site_a)
+      site_b = @layout[b] else continue
+      saving = @survey.saving_in_swap(a, b, site_b) + @survey.saving_in_swap(b, a, site_a)
       if saving > most { (best, most) = (:swap(a, b), saving) }
     }
   }
@@ -91,71 +129,67 @@ fn most_promising(
   best
 }
 
+fn Look.best_relay(self, handovers: [List<Handover>]) -> Move? {
+  var best: Move? = none, most = @enough
+  for customer in @customers {
+    site = @problem.points[customer.point]
+    for hub, gain in @survey.savings_at(site, :left_out) {
+      for handover in handovers[hub] {
+        if not gain + handover.gain > most { break }
+        saving = gain + handover.gain - @survey.loss_in(handover, site)
+        if saving > most {
+          (best, most) = (:relay(handover.leader, hub, customer.point), saving)
+        }
+      }
+    }
+  }
+
+  best
+}
+
 // A chain that only its customers anchor becomes undetermined once they've all left, and its links
-// then cost nothing. The survey doesn't see that, so this tries each move that may pay if it does.
-fn by_emptying_a_chain(
-  survey: Survey,
-  problem: Problem,
-  customers: [Customer],
-  layout: Layout,
-  total: F64,
-  goal: F64,
-) -> Layout? {
-  proved require makes_sense(problem)
+// then cost nothing. The survey doesn't see that. So a hope is a move of `hub`, which brings hubs
+// to `sites`, and may save enough if it empties the chains that it puts at risk.
+data Hope { move: Move, hub: Size, sites: List<End>, risk: Risk }
 
-  chains = try Chains.of(problem, customers, layout)
-
-  // Asking for only half of the saving leaves room for rounding in the survey.
-  var hopes = hopeful_moves(survey, chains, problem, customers, layout, (total - goal) / 2.0)
+fn Look.first_to_pay(self, chains: Chains, take hopes: List<Hope>) -> Layout? {
   hopes.sort_by(hope => hope.hub)
   for hope in hopes {
-    moved = made(hope.move, survey, problem, layout)
-    if chains.is_any_emptied(hope.risk, hope.sites, customers, moved)
-        and total_of(problem, customers, moved) < goal {
-      return moved
-    }
+    if not chains.is_any_emptied(hope.risk, hope.sites, @customers, @made(hope.move)) { continue }
+    if @tried(hope.move) is some(moved) { return moved }
   }
 
   none
 }
 
-// A move of `hub` that brings hubs to `sites`.
-data Hope { move: Move, hub: Size, sites: List<End>, risk: Risk }
-
-// Returns the moves that may save more than `enough` if they empty the chains that they put at
-// risk.
-fn hopeful_moves(
-  survey: Survey,
-  chains: Chains,
-  problem: Problem,
-  customers: [Customer],
-  layout: Layout,
-  enough: F64,
-) -> List<Hope> {
+fn Look.hopeful_puts_and_swaps(self, chains: Chains) -> List<Hope> {
   var hopes = List<Hope>()
-  for customer in customers {
+  for customer in @customers {
     sites = [End.point(customer.point)]
     var savings = List<F64>()
-    for hub in 0..problem.hub_count {
+    for hub in 0..@layout.size {
       risk = chains.risk([hub], sites)
       if risk.cost == 0.0 { continue }
-      if savings.is_empty() { savings = survey.savings_at(problem.points[customer.point]) }
-      if chains.at_best(risk, hub, savings[hub]) + risk.cost <= enough { continue }
+      if savings.is_empty() {
+        savings = @survey.savings_at(@problem.points[customer.point])
+      }
+
+      if chains.at_best(risk, hub, savings[hub]) + risk.cost <= @enough { continue }
       hopes.push(Hope { move: :put(hub, customer.point), hub, sites, risk })
     }
   }
 
   // A chain with no length has no cost to lose, but in a swap the other hub may still gain.
-  for a, position in layout {
+  for a, position in @layout {
     site_a = position else continue
     for b in 0..a {
-      site_b = layout[b] else continue
+      site_b = @layout[b] else continue
       sites = [End.hub(a), End.hub(b)]
       risk = chains.risk([a, b], sites)
       if risk.is_empty() { continue }
-      saving = chains.at_best(risk, a, survey.saving_in_swap(a, b, site_b))
-        + chains.at_best(risk, b, survey.saving_in_swap(b, a, site_a))
-      if saving + risk.cost <= enough { continue }
+      saving = chains.at_best(risk, a, @survey.saving_in_swap(a, b, site_b))
+        + chains.at_best(risk, b, @survey.saving_in_swap(b, a, site_a))
+      if saving + risk.cost <= @enough { continue }
       hopes.push(Hope { move: :swap(a, b), hub: a, sites, risk })
     }
   }
@@ -163,16 +197,46 @@ fn hopeful_moves(
   hopes
 }
 
-// Returns the layout after the move.
-fn made(move: Move, survey: Survey, problem: Problem, take layout: Layout) -> Layout {
-  match move {
-    :put(moving, point) => for hub, leader in survey.leaders {
-      if leader == survey.leaders[moving] { layout[hub] = problem.points[point] }
+fn Look.hopeful_relays(self, chains: Chains, handovers: [List<Handover>]) -> List<Hope> {
+  var hopes = List<Hope>()
+  for customer in @customers {
+    site = @problem.points[customer.point]
+    for hub, gain in @survey.savings_at(site, :left_out) {
+      if handovers[hub].is_empty() { continue }
+      sites = [End.point(customer.point), End.hub(hub)]
+      risk = chains.risk([hub], sites)
+      if risk.is_empty() { continue }
+      saving = chains.at_best(risk, hub, gain) + risk.cost
+      for handover in handovers[hub] {
+        if saving + handover.gain <= @enough { break }
+        if saving + handover.gain - @survey.loss_in(handover, site) <= @enough { continue }
+        hopes.push(Hope { move: :relay(handover.leader, hub, customer.point), hub, sites, risk })
+      }
     }
+  }
+
+  hopes
+}
+
+// Returns the layout after the move.
+fn Look.made(self, move: Move) -> Layout {
+  var layout = copy @layout
+  match move {
+    :put(hub, point) => @put(edit layout, hub, @problem.points[point])
     :swap(a, b) => layout.swap(a, b)
+    :relay(spare, hub, point) => {
+      @put(edit layout, spare, @layout[hub] else panic("it has a place to hand over"))
+      @put(edit layout, hub, @problem.points[point])
+    }
   }
 
   layout
+}
+
+fn Look.put(self, edit layout: Layout, moving: Size, site: List<F64>) {
+  for hub, leader in @survey.leaders {
+    if leader == @survey.leaders[moving] { layout[hub] = site }
+  }
 }
 
 // Returns the total with each customer at its nearest choice. It isn't finite if it's too large.

@@ -110,8 +110,11 @@ fn is_tempted(layout: Layout, home: [F64], length: F64, listed: BitSet) -> Bool 
   false
 }
 
+// Whether the customers that a hub leaves behind count in what it saves.
+pub type Losses = counted | left_out
+
 // Returns what each hub would save by going to `site`. One that has a leader goes with it.
-pub fn Survey.savings_at(self, site: [F64]) -> List<F64> {
+pub fn Survey.savings_at(self, site: [F64], losses: Losses = :counted) -> List<F64> {
   var savings = List.filled(@leaders.size, 0.0), for_any_hub = 0.0
   for i, standing in @standings {
     length = distance(@homes.at(i), site)
@@ -122,8 +125,8 @@ pub fn Survey.savings_at(self, site: [F64]) -> List<F64> {
       } else {
         for_any_hub += saving
       }
-    } else if standing.hub is some(hub) {
-      savings[hub] -= standing.weight * (min(length, standing.fallback) - standing.length)
+    } else if losses is :counted and standing.hub is some(hub) {
+      savings[hub] -= standing.loss_at(length)
     }
   }
 
@@ -149,6 +152,60 @@ pub fn Survey.saving_in_swap(self, hub: Size, other: Size, site: [F64]) -> F64 {
 
   saving
 }
+
+// What comes of an undetermined hub's taking the place that another hub leaves.
+pub type Handover {
+  pub readonly leader: Size,
+  // What's saved by the customers that couldn't use that place before.
+  pub readonly gain: F64,
+  // The standings of the other hub's customers that may not use the new one.
+  stranded: List<Size>,
+}
+
+// Returns each hub's handovers to a leader that someone might use there, the greatest gain first.
+pub fn Survey.handovers(self, layout: Layout) -> List<List<Handover>> {
+  spares = List
+    .filled_by(layout.size, hub => hub)
+    .filter(hub => layout[hub] is none and @leaders[hub] == hub)
+  List.filled_by(layout.size, hub => {
+    if layout[hub] is some(place) { @handovers_at(hub, place, spares) } else { [] }
+  })
+}
+
+fn Survey.handovers_at(self, hub: Size, place: [F64], spares: [Int]) -> List<Handover> {
+  var near = List<(Size, F64)>()
+  for i, standing in @standings {
+    length = distance(@homes.at(i), place)
+    if length <= with_leeway(standing.length) { near.push((i, length)) }
+  }
+
+  var handovers = List<Handover>()
+  for leader in spares {
+    var handover = Handover { leader, gain: 0.0, stranded: [] }, is_used = false
+    for (i, length) in near {
+      standing = @standings[i]
+      if standing.listed?.has(leader) else true {
+        handover.gain += standing.weight * max(standing.length - length, 0.0)
+        is_used = true
+      } else if standing.hub == hub {
+        handover.stranded.push(i)
+      }
+    }
+
+    if is_used { handovers.push(handover) }
+  }
+
+  handovers.sort_by(handover => -handover.gain)
+  handovers
+}
+
+// Returns what the stranded customers lose if the hub that leaves goes to `site`.
+pub fn Survey.loss_in(self, handover: Handover, site: [F64]) -> F64 {
+  handover.stranded.sum(i => max(@standings[i].loss_at(distance(@homes.at(i), site)), 0.0))
+}
+
+// Returns what the customer loses if its hub goes to `length` away.
+fn Standing.loss_at(self, length: F64) -> F64 { @weight * (min(length, @fallback) - @length) }
 
 fn Tether.saving_at(self, site: [F64]) -> F64 {
   @weight * (@length - distance(site, @far_position))

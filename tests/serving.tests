@@ -2,6 +2,7 @@
 
 import hubs { Customer, End, Invalid, Link, Options, Problem, Service, Unsolved }
 import math
+import ../solver/moves
 import ./service_rules { Layout, expect_fair, expect_from_start }
 
 pub fn line(numbers: [F64]) -> List<List<F64>> { numbers.map(x => List.filled(1, x)) }
@@ -240,4 +241,35 @@ test "an undetermined hub takes over from one that a customer needs elsewhere" {
   expect found.placement.positions == [at(10.0), at(0.0)] and found.placement.total == 0.0
   expect found.served_by == [some(:hub(1)), some(:hub(0))]
   if start is not none { expect found.placement.totals[0] == 10.0 }
+}
+
+test "an undetermined chain takes over from a hub, which can then close up its own link" {
+  links = [Link { from: :hub(0), to: :hub(1), weight: 0.3 }, Link { from: :hub(2), to: :hub(3) }]
+  problem = Problem {
+    points: line([1.0, 2.0]),
+    hub_count: 4,
+    links,
+    start: line([1.0, 2.0, 9.0, 9.0]),
+  }
+
+  found = served(problem, one_at_each(problem)).placement
+  expect found.totals[0] == 0.3 and found.total == 0.0 and found.undetermined().is_empty()
+}
+
+test "a takeover saves the links of a chain that it leaves with no customers" {
+  problem = Problem {
+    points: line([0.0, 10.0]),
+    hub_count: 4,
+    links: [Link { from: :hub(2), to: :hub(3), weight: 0.5 }],
+  }
+
+  // Hub 0 saves nothing by going to 10, but it's listed first there, and the chain then costs
+  // nothing.
+  customers = [
+    Customer { point: 0, weight: 9.0, choices: [:hub(0), :hub(1)] },
+    Customer { point: 1, choices: [:hub(0), :hub(3)] },
+  ]
+
+  moved = moves.improved(problem, customers, [at(0.0), none, at(20.0), at(10.0)], 0.9, :relays)
+  expect moved == [at(10.0), at(0.0), at(20.0), at(10.0)]
 }

@@ -88,6 +88,12 @@ pub fn best_saving(case: Case, layout: Layout) -> F64 {
   most
 }
 
+pub fn finds_move(case: Case, layout: Layout, tolerance: F64) -> Bool {
+  [moves.Scope.thorough, :relays].any(scope => {
+    moves.improved(case.problem, case.customers, layout, tolerance, scope) is not none
+  })
+}
+
 fn expect_rules(case: Case, found: Service) {
   expect_fair(case.problem, case.customers, found)
   expect_from_start(case.problem, case.customers, found)
@@ -133,10 +139,8 @@ test "the best move is found from any layout, however narrowly it counts" (seed:
   case = if each(false, true) { with_spare_hubs(seed, grid) } else { any_case(seed, grid) }
   found = hubs.serve_best_effort(case.problem, case.customers, Options { max_rounds: 0 }).placement
   share = if found.total == 0.0 { 0.0 } else { best_saving(case, found.positions) / found.total }
-  expect moves.improved(case.problem, case.customers, found.positions, share + 1e-12) is none
-  if share > 1e-12 {
-    expect moves.improved(case.problem, case.customers, found.positions, share - 1e-12) is not none
-  }
+  expect not finds_move(case, found.positions, share + 1e-12)
+  if share > 1e-12 { expect finds_move(case, found.positions, share - 1e-12) }
 }
 
 test "the pulls are those of the problem with a link for each customer" (seed: u32) {

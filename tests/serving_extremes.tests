@@ -2,9 +2,8 @@
 
 import hubs { Customer, Link, Options, Problem, Unsolved }
 import random
-import ../solver/moves
 import ./service_rules { expect_fair, expect_from_start }
-import ./serving_any { Case, any_case, best_saving }
+import ./serving_any { Case, any_case, best_saving, finds_move }
 
 pub fn rescaled(case: Case, length: F64, weight: F64) -> Case {
   problem = Problem {
@@ -144,5 +143,5 @@ test "every call ends with no move left, however few digits there are" (seed: u3
   Case { problem, customers } = on_a_small_grid(seed, each(4, 6, 30), length, weight)
   found = hubs.serve_best_effort(problem, customers)
   expect_fair(problem, customers, found, pull_grain: 5e-324)
-  expect moves.improved(problem, customers, found.placement.positions, 1e-9) is none
+  expect not finds_move(Case { problem, customers }, found.placement.positions, 1e-9)
 }
