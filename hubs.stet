@@ -241,6 +241,10 @@ pub fn median(points: [List<F64>], weights: List<F64>? = none) -> List<F64>?
     fails Invalid | Unsolved {
   claim never fails Unsolved.gap_too_wide
   claim never fails Unsolved.move_left
+  claim if not (weights is some(given) and given.size != points.size) {
+    (fails Invalid) == not problems.makes_sense(lone_hub(points, weights))
+  }
+
   claim if succeeds and result is some(position) {
     every k, x in position { is_within_range(x, points, weights, k) }
   }

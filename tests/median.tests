@@ -47,3 +47,8 @@ fn total_from(position: [F64], readings: [List<F64>], weights: [F64]) -> F64 {
     })
     .sum()
 }
+
+test "readings whose total distance overflows are refused" {
+  largest = F64.max_value()
+  expect median([[1.0], [2.0], [3.0], [largest], [largest]]) fails Unsolved.too_large
+}

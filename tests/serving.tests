@@ -256,7 +256,7 @@ test "an undetermined chain takes over from a hub, which can then close up its o
   expect found.totals[0] == 0.3 and found.total == 0.0 and found.undetermined().is_empty()
 }
 
-test "a takeover saves the links of a chain that it leaves with no customers" {
+test "a relay saves the links of a chain that it leaves with no customers" {
   problem = Problem {
     points: line([0.0, 10.0]),
     hub_count: 4,

@@ -44,6 +44,12 @@ test "nor does a near copy of that point" {
   }
 }
 
+test "if no hub is stranded, a customer whose distances round alike goes to the first listed" {
+  problem = Problem { points: [[0.0], [0.0], [10.0], [1e18]], hub_count: 2, links: [] }
+  found = served(problem, weighing([1e18, 1e18, 1.0]))
+  expect found.served_by == [some(:hub(0)), some(:hub(1)), some(:hub(0))]
+}
+
 // What makes distances from two hubs round alike.
 type Blur = outlier | near_copies
 
