@@ -40,7 +40,7 @@ On placing hubs:
   - Rarely, if a linked hub is pulled exactly as hard toward the other points as toward an outlier that's over about 1e8 times their spacing away.
   - If an outlier is over about 1e350 times their spacing away. Rule 4 still holds then.
 - Where the total is all but level, as when a link is exactly as strong as its load, linked hubs may end a hair apart, and a pull may be slightly off its link's line. The gap still holds.
-- Without a `start`, each group of linked hubs starts on the point that has its heaviest link. If the total would overflow there, it starts at the weighted median of each coordinate of its points. `:too_large` is judged on the starting layout, so a `start` of your own may get past it.
+- Without a `start`, each group of linked hubs starts on the point that has its heaviest link. If the total would overflow there, it starts at the weighted median of each coordinate of its points. `:too_large` is judged on the starting layout, so a `start` of your own may get past it. `median` is judged the same way.
 - `max_rounds` counts for each group of linked hubs. In `totals`, the groups take their steps side by side.
 - `place` fails with `:gap_too_wide` if an F64 can't hold a good enough position, as for points that differ only in their last few digits.
 - It can also do so, and be slow about it, if the weights among linked hubs differ by a factor of more than about 1e20. If it succeeds then, the lightest links' pulls may be off. That doesn't apply when only links between hubs are heavy, which may be 1e200 times the rest.
@@ -51,9 +51,10 @@ On serving customers, where every rule above holds of the problem with a link fo
 - A customer of weight 0 anchors nothing and has no pull, but a hub may be put on its point.
 - An undetermined hub can be put on a customer's point, or take another hub's place, and takes along the hubs chained to it. It isn't swapped.
 - A move has to save over 4e-15 of the total, even if the tolerance is smaller. An outlier that makes the total huge can so leave nearer hubs in a poor layout, though their customers are still at their nearest choices.
+- If the lengths are all under about 1e-313, they have too few digits to price every move, so one may be left.
 - Two choices are equally near if their distances round to the same F64, with one exception below.
 - A move counts as sharing the customers out again. When `max_rounds` allows no more of that, the last placing is dropped if it would bring a customer nearer to another choice. The gap and the pulls are then still that placing's, so the pulls may not follow their links. The same can happen to linked hubs if rounding brings the search back to a sharing with no saving.
-- If that would leave a lone hub away from its best place, the search goes on, and exact distances decide between choices that round alike. Hubs that aren't alike then only trade numbers to save over 4e-15 of the total.
+- If such a return would leave a lone hub away from its best place, the search goes on, and exact distances decide between choices that round alike. Hubs that aren't alike then only trade numbers to save over 4e-15 of the total.
 - If the gap is too wide and a move is left too, the failure is `:gap_too_wide`.
 - Without a `start`, the first sharing comes from putting each hub in turn on the costliest customer that may use it. The first total and `:too_large` go by that sharing.
 - A step that rounding makes costlier than an earlier one, or cheaper than the last, is left out of `totals`.
@@ -63,5 +64,5 @@ On numbering the hubs by position, which is done when there are customers and no
 - 0 and -0 are the same coordinate.
 - A link of weight 0, a link from a hub to itself and the list of a customer of weight 0 cost nothing, so they hold no hub to its number.
 - The whole order is used unless it would raise the total, or leave a link or a customer without a hub. Then only hubs that are alike trade numbers, so an undetermined hub may not come last. The owner has settled that this is enough.
-- Any rise in the total counts against the whole order, even one that's too small to show in it. In that order, hubs in the same place keep the order that they had, and no other is tried.
+- Any rise in the total counts against the whole order, even one that's too small to show in it, or that only comes from rounding each link's cost. In that order, hubs in the same place keep the order that they had, and no other is tried.
 - A customer that's equally near two hubs goes to the first listed by the new numbers. If that changes its hub, or the new numbers give links other ends or open a move, the search goes on, which counts as sharing out again. If `max_rounds` allows no more of that, the hubs are still renumbered but stay where they are, so `serve` may fail for the gap or the move that's left.

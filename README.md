@@ -35,7 +35,7 @@ demo/main.stet is a longer example. Build it with `stet build demo/main.stet -o 
 | `place_best_effort(problem, options)` | Returns what the same search found, however wide the gap is. |
 | `serve(problem, customers, options)` | Places the hubs and shares out the customers together, and returns a `Service`. It fails with `:gap_too_wide`, or with `:move_left` if `max_rounds` left a move open. |
 | `serve_best_effort(problem, customers, options)` | Returns what the same search found. Customers are still at their nearest choices, and the gap is still true. |
-| `median(points, weights)` | Returns a lone hub's position, or none if no point has weight. `weights` is optional. |
+| `median(points, weights)` | Returns a lone hub's position, or none if no point has weight. `weights` is optional. It never fails for want of digits: it returns the best position that it finds, with each coordinate within the points' range. |
 | `lone_hub(points, weights)` | Returns that `Problem`, for when you want the pulls and the gap too. |
 
 A `Problem` may have a `start`, a position for each hub, and the answer is never worse than it. `options` is optional. It has `tolerance`, the gap to reach as a share of the total (1e-9 by default, and no less than about 1e-14 can be met), and `max_rounds` (none by default). Bad input fails with an `Invalid` that names it, and a starting layout whose total overflows fails with `:too_large`.
@@ -78,10 +78,15 @@ A `Customer` is at one of the problem's points, and costs its `weight` (1 by def
 
 | A `Service` has | Which is |
 |-|-|
-| `served_by` | Each customer's nearest choice, and the first listed if several are equally near. An undetermined hub serves nobody, so it's none for a customer of weight 0 whose choices are all undetermined. |
+| `served_by` | Each customer's nearest choice, and the first listed if several are equally near. If two distances differ but round alike, it may be either. An undetermined hub serves nobody, so it's none for a customer of weight 0 whose choices are all undetermined. |
 | `placement` | The `Placement` of the problem with one link added for each customer, in order after its own links, from what serves it to its point. |
 
-**Another sharing of the customers may cost less than the total minus the gap.** The gap only bounds what can be saved while customers keep what serves them. What the search does rule out is a layout that's easy to better. When `serve` returns, neither putting one hub on a customer's point nor swapping two hubs saves more than the tolerance's share of the total, with customers then going to their nearest choices. A different `start` may end with a lower total.
+**Another sharing of the customers may cost less than the total minus the gap.** The gap only bounds what can be saved while customers keep what serves them. What the search does rule out is a layout that's easy to better. When `serve` returns, none of these moves saves more than the tolerance's share of the total, with customers then going to their nearest choices:
+- One hub goes onto a customer's point.
+- Two hubs swap places.
+- An undetermined hub takes another hub's place, and that other hub goes onto a customer's point.
+
+A different `start` may end with a lower total. A hub with no link to another is exactly on any point that outweighs the pull of the rest, for the sharing and the numbers that you get, unless `max_rounds` stops it short.
 
 `max_rounds` applies to each placing of the hubs, and also caps how often customers are shared out again. Thousands of customers can take a few hundred sharings.
 
@@ -93,11 +98,14 @@ With customers and no `start`, `serve` and `serve_best_effort` number the hubs f
 With a `start`, the numbers are your own. So they are in `place` and the other calls that take no customers.
 
 ### How long it takes
-These times are for one core, with customers scattered at random in the plane. test/five_thousand_customers.stet measures those with 5,000 customers and 20 hubs. The time grows at least with the square of the number of customers.
+These times are for one core, with customers scattered at random in the plane. test/five_thousand_customers.stet measures those with 5,000 customers and 20 hubs, and test/few_times_as_long.stet those with 2,000. The time grows at least with the square of the number of customers.
 
 | Customers | Hubs | | Time |
 |-:|-:|-|-:|
 | 300 | 3 | | 0.03 s |
+| 2,000 | 200 | | 2 s |
+| 2,000 | 200 | Each customer lists a depot and all the hubs | 2 s |
+| 2,000 | 200 | The hubs are linked in pairs | 10 s |
 | 5,000 | 20 | | 1 s |
 | 5,000 | 20 | Each customer lists a depot and half of the hubs | 3 s |
 | 5,000 | 20 | All the hubs start in one corner | 5 s |
@@ -105,10 +113,16 @@ These times are for one core, with customers scattered at random in the plane. t
 | 5,000 | 100 | | 3 s |
 | 20,000 | 20 | | 30 s |
 
+## Limits
+- Hubs that links or lists tell apart may be out of order, even where the two orders cost the same but for rounding.
+- A very distant customer can make the total so large that the tolerance hides a poor layout nearby.
+- `median` refuses readings whose total distance overflows, with `:too_large`.
+- Some large grids and chains of hubs take over ten times as long as others of their size.
+
 ## How it works
 Each round moves all the hubs to the averages of their neighbors, weighted by weight over distance (Weiszfeld's method). Lengths are softened by a shrinking amount, so that hubs can leave a point or each other, and a landing step puts them exactly there when they belong there. A Newton correction for taut links speeds the averaging up. The gap is worked out from the pulls, by code that trusts nothing about the search.
 
-With customers, it places the hubs and sends each customer to its nearest choice, in turn. Every few turns, and whenever nothing changes, it prices every move and makes the best one. The hubs are numbered at the end, and the search only goes on if that changes a link or opens a move.
+With customers, it places the hubs and sends each customer to its nearest choice, in turn. Every few turns, and whenever nothing changes, it prices the moves and makes the best one. The hubs are numbered at the end, and the search only goes on if that changes a link or opens a move. If rounding sends it round in a circle that would strand a lone hub or keep undoing a move, it goes on with only the steps that surely save.
 
 As a guide, one core places a lone hub among a million points in 4 s, a tree or chain of 10,000 hubs in under 1 s, and a 100 by 100 grid of hubs in 6 s, all in the plane. If every hub is linked to most others, the time grows with the cube of their number, and 300 take 2 s. It grows as fast if each hub is linked to just a few others that are picked at random: 2,000 such hubs take 20 s, and 4,000 take over 2 minutes. An outlier adds a round or so for each factor of 10 in its distance, so one at 1e300 makes a search about 20 times slower.
 
@@ -124,11 +138,14 @@ For `place` and `place_best_effort`:
 - `total` is the total of the positions that you get. If you gave a `start`, the first of `totals` is the total of that. Each link counts once, except that links among undetermined hubs don't count.
 - The search for each group of linked hubs takes at most `max_rounds` rounds. That it doesn't give up sooner is only tested.
 - `place` returns what `place_best_effort` does, and fails with `:gap_too_wide` only if that answer's gap isn't within the tolerance.
-- When `median` succeeds, it returns where `place` puts one hub that's linked to each of your points by that point's weight.
+
+For `median`:
+- It never fails with `:gap_too_wide` or `:move_left`. Given one weight for each point, or no weights, it fails with `Invalid` exactly when `place` would for a hub that's linked to each point by that point's weight.
+- No coordinate is below or above those of all the points that have a weight. Otherwise it's where `place_best_effort` puts that hub.
 
 For `serve` and `serve_best_effort`:
 - They fail with `Invalid` exactly when `place` would, or a customer has a missing point or choice, a bad weight or no choices. The reason names a fault that's really there.
-- Each customer is served by the nearest of its choices that have a position, and by the first listed in a tie. It's unserved only if none of them has a position.
+- Each customer is served by the nearest of its choices that have a position, and by the first listed in a tie. In one answer, distances that round alike either all count as ties, or are all compared exactly. It's unserved only if none of them has a position.
 - `total` is the total of the positions and the service that you get.
 - A hub has no position exactly when no chain of links and customers with a weight joins it to a fixed point.
 - Each placing of the hubs uses your options. Customers are shared out again at most `max_rounds` times, or once if that's 0 and there's no `start`. Numbering the hubs may hand a customer to another hub, and that isn't counted.
@@ -151,12 +168,12 @@ That no layout has a total under `total - gap` is **not proved**, since it rests
 
 ## What's only tested
 - That the search reaches the tolerance. The tests use problems built around a known answer, and stop the search after any round.
-- That a lone hub ends exactly on a point whose weight outweighs the pull of the rest by 1e-12 of their weight or more, however close the other points are and in any unit, and that linked hubs land exactly when a link has strength to spare.
+- That a lone hub ends exactly on a point whose weight outweighs the pull of the rest by 1e-12 of their weight or more, however close the other points are and in any unit, with customers too, and that linked hubs land exactly when a link has strength to spare.
 - That no pull exceeds its link's weight by more than rounding, that the pulls cancel at each hub, and that they follow their links. No claim on a `Placement` says anything about its pulls. NOTES.md lists the cases in which they can be off.
 - That no move is left when `serve` returns. The tests try every move on small generated problems, with a model of their own.
+- That every call ends, down to the smallest coordinates that an F64 has.
+- That listing all the hubs as choices, or linking hubs in short chains, takes at most a few times as long as an all but identical problem.
 - That the gap and the pulls of a `Service` are those of its sharing, under the hubs' final numbers.
-- That all alike hubs are in order, that the others are too unless it would cost more, and that the same input gives the same numbers.
+- That all alike hubs are in order, that the others are too if it would clearly cost less, and that the same input gives the same numbers.
 - That groups of hubs get the same answers together as they would apart.
 - That outliers up to 1e308, extreme units and arbitrary numbers give an honest answer or a refusal, and no panic.
-
-`serve` is known to break three of these in cases that the tests miss, which REVIEWS.md gives. Beside a very far outlier or a near copy of a point, a lone hub can miss the point that holds it. Linked hubs can be out of order when the right order costs exactly the same. And with coordinates near 1e-320, a call may never return.
