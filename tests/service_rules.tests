@@ -103,9 +103,31 @@ pub fn expect_fair(problem: Problem, customers: [Customer], found: Service, pull
 
       // These are ties that no rounding comes into.
       if index < at { expect length_of(problem, layout, choice, server) != 0.0 }
-      if index < at and is_whole(length) and is_whole(least) { expect least < length }
+      if index < at and is_whole(length) and is_whole(least) {
+        expect least < length
+          or (least == length and is_nearer(problem, layout, customer, server, choice))
+      }
     }
   }
+}
+
+// Beside a near copy of a point, a distance may only round to a whole number. This doesn't round.
+fn is_nearer(problem: Problem, layout: Layout, customer: Customer, end: End, than: End) -> Bool {
+  var terms = List<F64>()
+  for (choice, sign) in [(end, 1.0), (than, -1.0)] {
+    position = match choice {
+      :hub(hub) => layout[hub] else panic("it has a length")
+      :point(point) => problem.points[point]
+    }
+
+    for k, x in position {
+      for factor in [sign * x, -2.0 * sign * problem.points[customer.point][k]] {
+        terms += [factor * x, factor.mul_add(x, -(factor * x))]
+      }
+    }
+  }
+
+  math.exact_sum(terms) < 0.0
 }
 
 fn is_whole(length: F64) -> Bool { length < 1e6 and length == length.round() }
