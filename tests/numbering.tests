@@ -37,6 +37,13 @@ test "case 2: where first coordinates are equal, the second decides" {
   expect pull[0].is_near(0.6, 1e-15) and pull[1].is_near(0.8, 1e-15)
 }
 
+test "where the first two are equal, the third decides" {
+  points: List<List<F64>> = [[0.0, 0.0, 50.0], [2.0, 3.0, 56.0], [0.0, 0.0, 0.0], [1.0, 2.0, 2.0]]
+  found = served(Problem { points, hub_count: 2, links: [] }, weighing([4.0, 1.0, 3.0, 1.0]))
+  expect found.placement.positions == [some(points[2]), some(points[0])]
+  expect found.served_by == by_hubs([1, 1, 0, 0]) and found.placement.total == 10.0
+}
+
 test "case 3: undetermined hubs come last" {
   problem = Problem { points: line([5.0, 0.0, 4.0]), hub_count: 4, links: [] }
   found = served(problem, weighing([2.0, 1.0, 0.0]))
@@ -112,6 +119,27 @@ test "a hub that's tied to a plant, or is a customer's only choice, keeps its nu
 
   listed = served(problem, weighing([5.0, 3.0]) + [Customer { point: 2, choices: [:hub(0)] }])
   expect listed.placement.positions == [at(10.0), at(0.0)] and listed.placement.total == 2.0
+}
+
+test "links and lists that cost nothing hold no hub to its number" {
+  links = [
+    to_point(0, 2, 0.0),
+    Link { from: :hub(0), to: :hub(0), weight: 4.0 },
+    Link { from: :point(0), to: :point(2), weight: 3.0 },
+  ]
+
+  customers = weighing([5.0, 3.0]) + [Customer { point: 2, weight: 0.0, choices: [:hub(0)] }]
+  found = served(Problem { points: line([10.0, 0.0, 12.0]), hub_count: 2, links }, customers)
+  expect found.placement.positions == [at(0.0), at(10.0)]
+  expect found.served_by == by_hubs([1, 0, 0]) and found.placement.total == 6.0
+  expect found.placement.pulls == line([0.0, 0.0, 3.0, 0.0, 0.0, 0.0])
+}
+
+test "an undetermined hub comes first if the customers list only the other" {
+  customers = weighing([3.0, 1.0]).map(customer => Customer { ..customer, choices: [:hub(1)] })
+  found = served(Problem { points: line([0.0, 4.0]), hub_count: 2, links: [] }, customers)
+  expect found.placement.positions == [none, at(0.0)]
+  expect found.served_by == by_hubs([1, 1]) and found.placement.total == 4.0
 }
 
 test "an outlier's cost doesn't hide that a hub is tied to a plant" {

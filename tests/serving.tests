@@ -215,6 +215,24 @@ test "an outlier that comes first isn't refused" {
   expect served(problem, one_at_each(problem)).placement.positions == [at(2.0)]
 }
 
+test "customers whose distance apart overflows are refused, unless each can have a hub" {
+  one = Problem { points: line([-1e308, 1e308]), hub_count: 1, links: [] }
+  expect hubs.serve(one, one_at_each(one)) fails Unsolved.too_large
+  expect hubs.serve_best_effort(one, one_at_each(one)) fails Unsolved.too_large
+
+  found = served(Problem { ..one, hub_count: 2 }, one_at_each(one)).placement
+  expect found.positions == [at(-1e308), at(1e308)] and found.total == 0.0
+}
+
+test "with a finer tolerance, a very distant customer doesn't hide a poor layout" {
+  points = line([0.0, 1.0, 2.0, 100.0, 101.0, 102.0, 1e12, 50.0])
+  problem = Problem { points, hub_count: 2, links: [], start: line([0.0, -5.0]) }
+  var customers = List.filled_by(7, point => Customer { point })
+  customers[6].choices = [:point(7)]
+  found = hubs.serve(problem, customers, Options { tolerance: 1e-12 }).placement
+  expect found.positions == [at(101.0), at(1.0)] and found.total == 999_999_999_954.0
+}
+
 test "case 8: twenty hubs that start together end with a town each" {
   set_time_limit(120s)
   centers = List.filled_by(20, town => [100.0 * F64(town / 4), 100.0 * F64(town % 4)])
@@ -241,6 +259,28 @@ test "an undetermined hub takes over from one that a customer needs elsewhere" {
   expect found.placement.positions == [at(10.0), at(0.0)] and found.placement.total == 0.0
   expect found.served_by == [some(:hub(1)), some(:hub(0))]
   if start is not none { expect found.placement.totals[0] == 10.0 }
+}
+
+test "that move is left if customers may not be shared out again" {
+  problem = Problem { points: line([0.0, 10.0]), hub_count: 2, links: [], start: line([0.0, 99.0]) }
+  customers = [Customer { point: 0 }, Customer { point: 1, choices: [:hub(0)] }]
+  expect hubs.serve(problem, customers, Options { max_rounds: 0 }) fails Unsolved.move_left
+  stopped = hubs.serve_best_effort(problem, customers, Options { max_rounds: 0 }).placement
+  expect stopped.positions == [at(0.0), none] and stopped.total == 10.0
+
+  found = hubs.serve(problem, customers, Options { max_rounds: 1 }).placement
+  expect found.positions == [at(10.0), at(0.0)] and found.total == 0.0
+}
+
+test "the search can end well above the best layout, which another start finds" {
+  links = List.filled_by(2, hub => Link { from: :hub(hub), to: :point(hub), weight: 0.7 })
+  problem = Problem { points: line([0.0, 2.0, 7.0]), hub_count: 2, links }
+  customers = [Customer { point: 0 }, Customer { point: 1 }, Customer { point: 2, weight: 3.0 }]
+  found = served(problem, customers).placement
+  expect found.positions == [at(7.0), at(2.0)] and found.total.is_near(6.9, 1e-14)
+
+  better = served(Problem { ..problem, start: line([2.0, 7.0]) }, customers).placement
+  expect better.positions == [at(0.0), at(7.0)] and better.total.is_near(5.5, 1e-14)
 }
 
 test "an undetermined chain takes over from a hub, which can then close up its own link" {
