@@ -1,5 +1,5 @@
 import ./network { Link }
-import /tests/rules { pull_on_last }
+import /tests/helpers/rules { pull_on_last }
 
 fn star(weights: [F64]) -> Network {
   links = List.filled_by(weights.size, i => Link { from: 0, to: i + 1, weight: weights[i] })

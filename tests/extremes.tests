@@ -2,7 +2,7 @@
 
 import hubs { End, Link, Options, Problem, Unsolved, lone_hub, median, place, place_best_effort }
 import random
-import ./rules { expect_balanced, expect_honest, expect_taut }
+import ./helpers/rules { expect_balanced, expect_honest, expect_taut }
 
 const diamond: List<List<F64>> = [[1.0, 0.0], [0.0, 1.0], [-1.0, 0.0], [0.0, -1.0]]
 

@@ -3,7 +3,7 @@
 
 import hubs { End, Link, Options, Problem, place, place_best_effort }
 import random
-import ./rules { expect_balanced, expect_honest, expect_taut, norm }
+import ./helpers/rules { expect_balanced, expect_honest, expect_taut, norm }
 
 type HubCount = Int where 1 <= it <= 12
 type Dimension = Int where 1 <= it <= 5

@@ -2,7 +2,7 @@
 
 import hubs { End, Link, Options, Problem, place }
 import random
-import ./rules { expect_balanced, expect_honest, expect_taut }
+import ./helpers/rules { expect_balanced, expect_honest, expect_taut }
 
 fn cloud(count: Size, dimension: Size) -> List<List<F64>> {
   var rng = random.new(1)

@@ -1,6 +1,6 @@
 import hubs { Invalid, Options, Problem, lone_hub, median, place }
 import random
-import ./rules { expect_balanced, norm, pull_on_last }
+import ./helpers/rules { expect_balanced, norm, pull_on_last }
 
 test "the median of one point is that point, and of no weight is none" {
   expect median([[0.1, 0.7]]) == [0.1, 0.7]

@@ -2,7 +2,7 @@
 
 import hubs { Unsolved, lone_hub, median, place }
 import random
-import ./rules { norm }
+import ./helpers/rules { norm }
 
 test "readings that differ only by rounding have a median, though place refuses them" {
   (a, b) = (0.1 + 0.2, 0.3)

@@ -1,15 +1,11 @@
 // Examples of numbering the hubs from west to east. The numbered cases are the owner's.
 
-import hubs { Customer, End, Link, Options, Problem, Service, Unsolved }
+import hubs { Customer, End, Link, Options, Problem, Unsolved }
 import random
-import ./service_rules { expect_fair, linked }
-import ./serving { at, line, one_at_each, served }
+import ./helpers/examples { at, line, one_at_each, weighing }
+import ./helpers/service_rules { expect_fair, linked, served }
 
 fn by_hubs(numbers: [Int]) -> List<End?> { numbers.map(hub => some(End.hub(hub))) }
-
-fn weighing(weights: [F64]) -> List<Customer> {
-  List.filled_by(weights.size, point => Customer { point, weight: weights[point] })
-}
 
 fn three_villages() -> Problem {
   Problem {

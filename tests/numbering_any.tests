@@ -1,10 +1,10 @@
 // The hubs' numbers in generated problems, checked against a model that tries swapping them.
 
-import hubs { Customer, End, Link, Options, Problem, Service }
-import ./rules { expect_balanced, expect_taut }
-import ./service_rules { Layout, choices_of, expect_fair, length_of, linked, total_of }
-import ./serving_any { Case, any_case, best_saving }
-import ./serving_extremes { rescaled }
+import hubs { Customer, End, Link, Options, Problem }
+import ./helpers/cases { Case, any_case, rescaled }
+import ./helpers/move_model { best_saving }
+import ./helpers/rules { expect_balanced, expect_taut }
+import ./helpers/service_rules { Layout, choices_of, expect_fair, length_of, linked, total_of }
 
 fn without_start(seed: u32, is_on_grid: Bool) -> Case {
   var case = any_case(seed, is_on_grid)

@@ -1,25 +1,10 @@
 // Examples of serving customers. The numbered cases are the owner's.
 
-import hubs { Customer, End, Invalid, Link, Options, Problem, Service, Unsolved }
+import hubs { Customer, Invalid, Link, Options, Problem, Service, Unsolved }
 import math
 import ../solver/moves
-import ./service_rules { Layout, expect_fair, expect_from_start }
-
-pub fn line(numbers: [F64]) -> List<List<F64>> { numbers.map(x => List.filled(1, x)) }
-
-pub fn at(x: F64) -> List<F64>? { [x] }
-
-pub fn one_at_each(problem: Problem) -> List<Customer> {
-  List.filled_by(problem.points.size, point => Customer { point })
-}
-
-// Calls `serve`, and checks the rules.
-pub fn served(problem: Problem, customers: [Customer]) -> Service {
-  found = hubs.serve(problem, customers)
-  expect_fair(problem, customers, found)
-  expect_from_start(problem, customers, found)
-  found
-}
+import ./helpers/examples { at, line, one_at_each }
+import ./helpers/service_rules { Layout, expect_fair, served }
 
 // Returns the position of each customer's hub.
 fn sites(found: Service) -> Layout {

@@ -2,21 +2,10 @@
 
 import hubs { Customer, Link, Options, Problem, Unsolved }
 import random
-import ./service_rules { expect_fair, expect_from_start }
-import ./serving_any { Case, any_case, best_saving, finds_move }
-
-pub fn rescaled(case: Case, length: F64, weight: F64) -> Case {
-  problem = Problem {
-    points: case.problem.points.map(point => point.map(x => x * length)),
-    hub_count: case.problem.hub_count,
-    links: case.problem.links.map(link => Link { ..link, weight: link.weight * weight }),
-    start: case.problem.start.map(start => start.map(position => position.map(x => x * length))),
-  }
-
-  customers =
-    case.customers.map(customer => Customer { ..customer, weight: customer.weight * weight })
-  Case { problem, customers }
-}
+import ./helpers/cases { Case, any_case, rescaled }
+import ./helpers/examples { line, one_at_each }
+import ./helpers/move_model { best_saving, finds_move }
+import ./helpers/service_rules { expect_fair, expect_fair_from_start, expect_from_start }
 
 test "no move is left in any unit, even if the total rounds to 0" (seed: u32) {
   (length, weight) = each((-990, 300), (990, -990), (-300, 1000), (-660, -660), (0, -1000))
@@ -40,8 +29,7 @@ test "an outlier doesn't keep the other customers from their nearest hubs" (seed
   case.problem.links.push(Link { from: :hub(0), to: :point(0), weight: 1.5 })
   case.customers.push(Customer { point: outlier, choices: [:hub(0)] })
   found = hubs.serve(case.problem, case.customers)
-  expect_fair(case.problem, case.customers, found)
-  expect_from_start(case.problem, case.customers, found)
+  expect_fair_from_start(case.problem, case.customers, found)
 }
 
 test "numbers of any size give an honest answer or a refusal" (seed: u32, grid: Bool) {
@@ -64,23 +52,19 @@ test "numbers of any size give an honest answer or a refusal" (seed: u32, grid: 
   expect_fair(case.problem, case.customers, found, pull_grain: 5e-324)
 }
 
-fn on_a_line(homes: [F64], start: [F64]) -> Case {
-  points = homes.map(x => List.filled(1, x))
-  Case {
-    problem: Problem { points, hub_count: 2, links: [], start: start.map(x => List.filled(1, x)) },
-    customers: List.filled_by(points.size, point => Customer { point }),
-  }
-}
-
 test "a step that only rounding makes costlier is left out of the totals" {
-  Case { problem, customers } = on_a_line([2.5, 0.1, 1.3, 0.7], [0.4, 2.1])
+  points = line([2.5, 0.1, 1.3, 0.7])
+  problem = Problem { points, hub_count: 2, links: [], start: line([0.4, 2.1]) }
+  customers = one_at_each(problem)
   totals = hubs.serve(problem, customers).placement.totals
   expect totals == [1.7999999999999998, 1.7999999999999998, 1.2]
 }
 
 // The start's total comes to 3.0999999999999996 with its own sharing, and the answer's to 3.1.
 test "an answer that ties with the start isn't given a higher total" {
-  Case { problem, customers } = on_a_line([3.9, 3.3, 2.3, 0.3, 2.8], [1.6, 3.3])
+  points = line([3.9, 3.3, 2.3, 0.3, 2.8])
+  problem = Problem { points, hub_count: 2, links: [], start: line([1.6, 3.3]) }
+  customers = one_at_each(problem)
   found = hubs.serve(problem, customers)
   expect_fair(problem, customers, found)
   expect found.placement.totals.all(total => total == 3.1)
@@ -89,8 +73,7 @@ test "an answer that ties with the start isn't given a higher total" {
 test "the totals never rise when ties are rounded" (seed: u32) {
   Case { problem, customers } = rescaled(any_case(seed, true), 0.1, each(1.0, 0.3))
   found = hubs.serve(problem, customers)
-  expect_fair(problem, customers, found)
-  expect_from_start(problem, customers, found)
+  expect_fair_from_start(problem, customers, found)
 }
 
 test "a chain counts in the start's total if it's a customer's nearest by the last digit" {

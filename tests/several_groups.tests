@@ -3,7 +3,7 @@
 import hubs { End, Link, Options, Problem, place_best_effort }
 import math
 import random
-import ./rules { expect_honest }
+import ./helpers/rules { expect_honest }
 
 test "each group begins at its own hubs' start" {
   problem = Problem {

@@ -4,7 +4,7 @@
 
 import hubs { Link, Options, Problem, lone_hub, place_best_effort }
 import random
-import ./rules { expect_balanced, expect_taut, pull_on_last }
+import ./helpers/rules { expect_balanced, expect_taut, pull_on_last }
 
 // The powers of two that lengths and weights are multiplied by.
 table Unit    | length: Int | weight: Int {

@@ -137,3 +137,15 @@ pub fn expect_from_start(problem: Problem, customers: [Customer], found: Service
   first = total_of(problem, customers, start.map(position => some(position)))
   expect found.placement.totals[0].is_near(first, 1e-13 * first)
 }
+
+pub fn expect_fair_from_start(problem: Problem, customers: [Customer], found: Service) {
+  expect_fair(problem, customers, found)
+  expect_from_start(problem, customers, found)
+}
+
+// Calls `serve`, and checks the rules.
+pub fn served(problem: Problem, customers: [Customer]) -> Service {
+  found = hubs.serve(problem, customers)
+  expect_fair_from_start(problem, customers, found)
+  found
+}
