@@ -1,25 +1,9 @@
 // Numbers of very different sizes, and input that's as odd as the types allow.
 
-import hubs { End, Link, Options, Problem, Unsolved, lone_hub, median, place, place_best_effort }
+import hubs { End, Link, Options, Problem, Unsolved, lone_hub, place, place_best_effort }
 import random
+import ./helpers/examples { diamond_and }
 import ./helpers/rules { expect_balanced, expect_honest, expect_taut }
-
-const diamond: List<List<F64>> = [[1.0, 0.0], [0.0, 1.0], [-1.0, 0.0], [0.0, -1.0]]
-
-fn diamond_and(far: [F64]) -> List<List<F64>> { diamond + [copy far] }
-
-test "an outlier moves the median no further however far away it is" {
-  found = median(diamond_and([each(1e3, 1e15, 1e100, 1.7e308), 0.0])) else panic("it's anchored")
-
-  // The points above and below cancel the outlier's pull at 30 degrees.
-  expect found[0].is_near(1.0 / (3.0).sqrt(), 1e-12) and found[1].is_near(0.0, 1e-12)
-}
-
-test "an outlier that comes first isn't refused" {
-  points: List<List<F64>> = [[1e308, 0.0]]
-  found = median(points + diamond) else panic("it's anchored")
-  expect found[0].is_near(1.0 / (3.0).sqrt(), 1e-12) and found[1].is_near(0.0, 1e-12)
-}
 
 test "hubs whose total fits near most of the points are placed, in any order" (seed: u16) {
   var rng = random.new(seed)
@@ -35,8 +19,8 @@ test "hubs whose total fits near most of the points are placed, in any order" (s
   expect_honest(problem, place_best_effort(problem, Options { max_rounds: 2 }))
 }
 
-// The same diamond and outlier, with a second hub that follows the first.
-test "an outlier doesn't blur linked hubs either" {
+// The second hub has the link to the outlier, and follows the first.
+test "an outlier doesn't blur linked hubs" {
   var problem = Problem { ..lone_hub(diamond_and([each(1e15, 1e200), 0.0])), hub_count: 2 }
   problem.links[4].from = :hub(1)
   problem.links.push(Link { from: :hub(0), to: :hub(1), weight: 2.0 })
@@ -99,10 +83,6 @@ test "near and far hubs all end in their best places" (seed: u32) {
 test "a far point of little weight doesn't widen the gap" {
   found = place(lone_hub(diamond_and([1e15, 3e14]), [1.0, 1.1, 1.2, 1.3, 1e-15]))
   expect found.gap <= 1e-13 * found.total
-}
-
-test "the largest weight pins a hub, though the other points are close" {
-  expect median([[0.0], [1e-6]], [F64.max_value(), 1.0]) == [0.0]
 }
 
 test "weight that a point has to spare doesn't widen the gap" (seed: u32) {
@@ -274,11 +254,6 @@ test "a lone hub finds its point though its total is tiny beside another group's
   problem.points.push([1.0, 1.0])
   problem.links.push(Link { from: :point(0), to: :point(4) })
   expect place(problem).positions[0] == points[3]
-}
-
-test "two points that are as close as F64s can be don't spoil the median" {
-  points: List<List<F64>> = [[0.0, 0.0], [5e-324, 5e-324], [7.0, 4.0]]
-  expect median(points, [5.0, 6.0, 5.0]) == points[1]
 }
 
 test "costs that are each under the smallest F64 are added up before they're rounded" {

@@ -1,17 +1,8 @@
-import hubs { Invalid, Options, Problem, lone_hub, median, place }
+// A lone hub, and the rule that it's exactly on a point that outweighs the pull of the rest.
+
+import hubs { Options, Problem, lone_hub, place }
 import random
-import ./helpers/rules { expect_balanced, norm, pull_on_last }
-
-test "the median of one point is that point, and of no weight is none" {
-  expect median([[0.1, 0.7]]) == [0.1, 0.7]
-  expect median([]) is none
-  expect median([[1.0], [2.0]], [0.0, 0.0]) is none
-  expect median([[1.0], [2.0]], [1.0]) fails Invalid.weight_count
-}
-
-test "the median of a triangle is its corner if that's wider than 120 degrees" {
-  expect median([[-1.0, 0.57], [1.0, 0.57], [0.0, 0.0]]) == [0.0, 0.0]
-}
+import ./helpers/rules { expect_balanced, pull_on_last }
 
 test "points in the same place add their weights" {
   points: List<List<F64>> = [[5.0, 0.0], [0.0, 5.0], [0.1, 0.1], [0.1, 0.1]]
@@ -37,36 +28,6 @@ test "a hub steps onto the point that holds it as soon as that's the nearest" {
   points: List<List<F64>> = [[4.0, -6.0], [0.0, -3.0], [-5.0, -8.0], [9.0, 1.0], [-9.0, 0.0]]
   found = place(lone_hub(points, [5.0, 7.0, 9.0, 9.0, 7.0]), Options { max_rounds: 1 })
   expect found.positions[0] == points[1]
-}
-
-test "in one dimension it's the ordinary median" (values: List<i8>, last: i8) {
-  odd = values[..values.size / 2 * 2].map(x => F64(x)) + [F64(last)]
-  expect median(odd.map(x => List.filled(1, x))) == [odd.sorted()[odd.size / 2]]
-}
-
-test "a heavy point draws the median to it" {
-  expect median([[0.0], [1.0], [2.0]], [3.0, 1.0, 1.0]) == [0.0]
-  expect median([[0.0], [1.0], [2.0]], [0.25, 0.25, 0.75]) == [2.0]
-}
-
-test "in one dimension a weight counts as that many copies" (values: List<(i8, u8)>, last: i8) {
-  // The last weight is the only odd one, so the middle is never a tie.
-  weighted = values.map(((x, half)) => (F64(x), 2 * Int(half))) + [(F64(last), 1)]
-  copies = weighted.flat_map(((x, count)) => List.filled(count, x)).sorted()
-  points = weighted.map(((x, _)) => List.filled(1, x))
-  expect median(points, weighted.map(((_, count)) => F64(count))) == [copies[copies.size / 2]]
-}
-
-test "weights move the median between the points too" {
-  // Pulls of 3 and 4 at right angles cancel one of 5.
-  found = median([[7.0, 0.0], [0.0, 2.0], [-3.0, -4.0]], [3.0, 4.0, 5.0]) else panic("it's held")
-  expect norm(found) <= 1e-12
-}
-
-test "the median refuses a bad weight or point" {
-  bad = each(-1.0, F64.nan(), F64.infinity())
-  expect median([[0.0], [1.0]], [1.0, bad]) fails Invalid.link_weight(1)
-  expect median([[0.0], [F64.nan()]], [1.0, 0.0]) fails Invalid.point_not_finite(1)
 }
 
 type Count = Int where 2 <= it <= 12
@@ -95,20 +56,6 @@ test "a point that outweighs the rest holds the hub" (seed: u32, count: Count, d
   problem = contest(seed, count, d, each(Spread.all), each(1e-12, 1e-3, 2.0))
   options = Options { tolerance: each(1e-9, 0.1) }
   expect place(problem, options).positions[0] == problem.points[count]
-}
-
-test "it does however closely other points crowd it" (seed: u32, count: Count, d: Dimension) {
-  var rng = random.new(seed)
-  (reach, margin) = (each(3e-16, 2e-15, 1e-12, 1e-6), each(1e-12, 1e-3))
-  last = List.filled_by(d, _ => rng.normal())
-  points = List.filled_by(count, _ => {
-    scale = if rng.chance(0.6) { reach } else { 1.0 }
-    last.map(x => x + scale * x * rng.normal())
-  })
-
-  weights = List.filled_by(count, _ => 0.1 + rng.float())
-  holding = pull_on_last(points + [last], weights) + margin * weights.sum()
-  expect median(points + [last], weights + [holding]) == last
 }
 
 test "it does from any start, when one rival all but ties" (seed: u32, count: Count, d: Dimension) {
@@ -142,11 +89,6 @@ test "a light point that's passed on the way doesn't keep the hub, at any tolera
   points: List<List<F64>> = [[0.0, 0.0], [1.0, 0.1], [2.0, -0.1], [10.0, 0.0], [5.0, 30.0]]
   problem = Problem { ..lone_hub(points, [1.0, 1e-6, 1e-6, 1.01, 1e-3]), start: [points[1]] }
   expect place(problem, Options { tolerance: 1.0 }).positions[0] == [10.0, 0.0]
-}
-
-test "a point holds the hub though another differs from it only in the last digit" {
-  points: List<List<F64>> = [[0.0, -1.0], [1.0, 9.0], [0.3, 5.0], [0.1 + 0.2, 5.0]]
-  expect median(points, [6.0, 9.0, 9.0, 7.0]) == [0.3, 5.0]
 }
 
 test "a hub gets all the way to its point across a total that's all but level" {

@@ -14,3 +14,7 @@ pub fn one_at_each(problem: Problem) -> List<Customer> {
 pub fn weighing(weights: [F64], first_point: Int = 0) -> List<Customer> {
   List.filled_by(weights.size, i => Customer { point: first_point + i, weight: weights[i] })
 }
+
+pub const diamond: List<List<F64>> = [[1.0, 0.0], [0.0, 1.0], [-1.0, 0.0], [0.0, -1.0]]
+
+pub fn diamond_and(far: [F64]) -> List<List<F64>> { diamond + [copy far] }
