@@ -1,4 +1,4 @@
-// Examples of numbering the hubs from west to east. The numbered cases are the owner's.
+// Examples of numbering the hubs from west to east.
 
 import hubs { Customer, End, Link, Options, Problem, Unsolved }
 import random
@@ -15,7 +15,7 @@ fn three_villages() -> Problem {
   }
 }
 
-test "case 1: hubs are numbered along the line, however the customers are listed" {
+test "hubs are numbered along the line, however the customers are listed" {
   customers = one_at_each(three_villages())
   found = served(three_villages(), customers)
   expect found.placement.positions == [at(1.0), at(11.0), at(21.0)]
@@ -24,7 +24,7 @@ test "case 1: hubs are numbered along the line, however the customers are listed
     == found.placement.positions
 }
 
-test "case 2: where first coordinates are equal, the second decides" {
+test "where first coordinates are equal, the second decides" {
   points: List<List<F64>> = [[0.0, 40.0], [3.0, 44.0], [0.0, 0.0], [4.0, 3.0]]
   found = served(Problem { points, hub_count: 2, links: [] }, weighing([3.0, 1.0, 2.0, 1.0]))
   expect found.placement.positions == [some(points[2]), some(points[0])]
@@ -40,14 +40,14 @@ test "where the first two are equal, the third decides" {
   expect found.served_by == by_hubs([1, 1, 0, 0]) and found.placement.total == 10.0
 }
 
-test "case 3: undetermined hubs come last" {
+test "undetermined hubs come last" {
   problem = Problem { points: line([5.0, 0.0, 4.0]), hub_count: 4, links: [] }
   found = served(problem, weighing([2.0, 1.0, 0.0]))
   expect found.placement.positions == [at(0.0), at(5.0), none, none]
   expect found.served_by == by_hubs([1, 0, 1]) and found.placement.total == 0.0
 }
 
-test "case 4: the README's two new depots for six shops" {
+test "the README's two new depots for six shops" {
   points: List<List<F64>> = [
     [0.0, 0.0],
     [3.0, 4.0],
@@ -76,7 +76,7 @@ fn to_point(hub: Int, point: Int, weight: F64 = 1.0) -> Link {
   Link { from: :hub(hub), to: :point(point), weight }
 }
 
-test "case 5: the pulls of the links to a plant go by the new numbers" {
+test "the pulls of the links to a plant go by the new numbers" {
   links = [to_point(0, 2), to_point(1, 2)]
   problem = Problem { points: line([10.0, -6.0, 0.0]), hub_count: 2, links }
   found = served(problem, weighing([5.0, 3.0]))
@@ -85,14 +85,14 @@ test "case 5: the pulls of the links to a plant go by the new numbers" {
   expect found.placement.pulls[0] == [1.0] and found.placement.pulls[1] == [-1.0]
 }
 
-test "case 6: with a start, the numbers are the caller's" {
+test "with a start, the numbers are the caller's" {
   points = line([0.0, 1.0, 2.0, 10.0, 11.0, 12.0])
   problem = Problem { points, hub_count: 2, links: [], start: line([12.0, 0.0]) }
   found = served(problem, one_at_each(problem)).placement
   expect found.positions == [at(11.0), at(1.0)] and found.total == 4.0
 }
 
-test "case 7: a search that's cut short still numbers its hubs" {
+test "a search that's cut short still numbers its hubs" {
   customers = one_at_each(three_villages())
   options = Options { max_rounds: each(0, 1, 2) }
   found = hubs.serve_best_effort(three_villages(), customers, options)

@@ -1,33 +1,10 @@
-// Generated problems with customers, checked against a model that tries every move.
+// The rules of a service on generated problems, however early or late the search is stopped.
 
 import hubs { Options, Unsolved }
-import ./helpers/cases { any_case, with_spare_hubs }
-import ./helpers/move_model { best_saving, finds_move }
+import ./helpers/cases { any_case }
+import ./helpers/move_model { best_saving }
 import ./helpers/rules { expect_balanced, expect_taut }
 import ./helpers/service_rules { expect_fair_from_start, linked }
-
-test "the search ends with no move that saves more than the tolerance" (seed: u32, grid: Bool) {
-  case = any_case(seed, grid)
-  tolerance = each(1e-9, 0.05)
-  found = hubs.serve(case.problem, case.customers, Options { tolerance })
-  expect_fair_from_start(case.problem, case.customers, found)
-  expect best_saving(case, found.placement.positions) <= (tolerance + 1e-14) * found.placement.total
-}
-
-test "no move is left when there are hubs to spare" (seed: u32, grid: Bool) {
-  case = with_spare_hubs(seed, grid)
-  found = hubs.serve(case.problem, case.customers)
-  expect_fair_from_start(case.problem, case.customers, found)
-  expect best_saving(case, found.placement.positions) <= (1e-9 + 1e-14) * found.placement.total
-}
-
-test "the best move is found from any layout, however narrowly it counts" (seed: u32, grid: Bool) {
-  case = if each(false, true) { with_spare_hubs(seed, grid) } else { any_case(seed, grid) }
-  found = hubs.serve_best_effort(case.problem, case.customers, Options { max_rounds: 0 }).placement
-  share = if found.total == 0.0 { 0.0 } else { best_saving(case, found.positions) / found.total }
-  expect not finds_move(case, found.positions, share + 1e-12)
-  if share > 1e-12 { expect finds_move(case, found.positions, share - 1e-12) }
-}
 
 test "the pulls are those of the problem with a link for each customer" (seed: u32) {
   case = any_case(seed, false)

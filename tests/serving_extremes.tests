@@ -3,9 +3,9 @@
 import hubs { Customer, Link, Options, Problem, Unsolved }
 import random
 import ./helpers/cases { Case, any_case, rescaled }
-import ./helpers/examples { line, one_at_each }
+import ./helpers/examples { at, line, one_at_each }
 import ./helpers/move_model { best_saving, finds_move }
-import ./helpers/service_rules { expect_fair, expect_fair_from_start, expect_from_start }
+import ./helpers/service_rules { expect_fair, expect_fair_from_start, expect_from_start, served }
 
 test "no move is left in any unit, even if the total rounds to 0" (seed: u32) {
   (length, weight) = each((-990, 300), (990, -990), (-300, 1000), (-660, -660), (0, -1000))
@@ -30,6 +30,29 @@ test "an outlier doesn't keep the other customers from their nearest hubs" (seed
   case.customers.push(Customer { point: outlier, choices: [:hub(0)] })
   found = hubs.serve(case.problem, case.customers)
   expect_fair_from_start(case.problem, case.customers, found)
+}
+
+test "an outlier that comes first isn't refused" {
+  problem = Problem { points: line([1e308, 0.0, 1.0, 2.0, 3.0]), hub_count: 1, links: [] }
+  expect served(problem, one_at_each(problem)).placement.positions == [at(2.0)]
+}
+
+test "customers whose distance apart overflows are refused, unless each can have a hub" {
+  one = Problem { points: line([-1e308, 1e308]), hub_count: 1, links: [] }
+  expect hubs.serve(one, one_at_each(one)) fails Unsolved.too_large
+  expect hubs.serve_best_effort(one, one_at_each(one)) fails Unsolved.too_large
+
+  found = served(Problem { ..one, hub_count: 2 }, one_at_each(one)).placement
+  expect found.positions == [at(-1e308), at(1e308)] and found.total == 0.0
+}
+
+test "with a finer tolerance, a very distant customer doesn't hide a poor layout" {
+  points = line([0.0, 1.0, 2.0, 100.0, 101.0, 102.0, 1e12, 50.0])
+  problem = Problem { points, hub_count: 2, links: [], start: line([0.0, -5.0]) }
+  var customers = List.filled_by(7, point => Customer { point })
+  customers[6].choices = [:point(7)]
+  found = hubs.serve(problem, customers, Options { tolerance: 1e-12 }).placement
+  expect found.positions == [at(101.0), at(1.0)] and found.total == 999_999_999_954.0
 }
 
 test "numbers of any size give an honest answer or a refusal" (seed: u32, grid: Bool) {
