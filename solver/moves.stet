@@ -3,17 +3,15 @@
 import ./chains { Chains, Risk }
 import ./customers { Customer }
 import ./groups
-import ./precise { Cost }
+import ./precise { Cost, least_saving }
 import ./problem { End, Link, Problem, recheck }
+import ./scaling { magnified_weight, tiny_cost }
 import ./sharing { Layout, links_of, position_of, share_out }
 import ./survey { Handover, Survey }
 
 // Puts a hub on one of the problem's points, or swaps the positions of two hubs. In a relay, an
 // undetermined hub takes the place of another, which is put on a point.
 type Move = put(Size, Int) | swap(Size, Size) | relay(Size, Size, Int)
-
-// A smaller share of the total than this could be rounding, which would never end the search.
-const least_share = 4e-15
 
 // A look is either for puts and swaps or for relays. A quick one skips the rare puts and swaps that
 // only pay by emptying a chain of hubs.
@@ -30,24 +28,18 @@ pub fn improved(
 ) -> Layout? {
   if scope is :relays and layout.all(position => position is not none) { return none }
   total = total_of(problem, customers, layout)
-  if total >= tiny_total {
+  if total >= tiny_cost {
     return improved_on(total, problem, customers, layout, tolerance, scope)
   }
 
   // Savings this small would lose their digits, so they're worked out in a smaller unit of weight.
-  links = problem.links.map(link => Link { ..link, weight: magnified(link.weight) })
+  links = problem.links.map(link => Link { ..link, weight: magnified_weight(link.weight) })
   heavy_problem = Problem { ..problem, links }
   heavy_customers =
-    customers.map(customer => Customer { ..customer, weight: magnified(customer.weight) })
+    customers.map(customer => Customer { ..customer, weight: magnified_weight(customer.weight) })
   heavy_total = total_of(heavy_problem, heavy_customers, layout)
   improved_on(heavy_total, heavy_problem, heavy_customers, layout, tolerance, scope)
 }
-
-const tiny_total = (1.0).ldexp(-800)
-
-// A weight that overflows here has no length, and even the largest F64 makes any length cost more
-// than the whole total.
-fn magnified(weight: F64) -> F64 { min(weight.ldexp(600), F64.max_value()) }
 
 fn improved_on(
   total: F64,
@@ -59,7 +51,7 @@ fn improved_on(
 ) -> Layout? {
   if total == 0.0 { return none }
   recheck(problem)
-  goal = total - max(tolerance, least_share) * total
+  goal = total - max(tolerance, least_saving) * total
   look = Look {
     problem,
     customers,

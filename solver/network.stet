@@ -4,6 +4,7 @@
 // position for every node.
 
 import ./precise { Cost, Wide }
+import ./scaling
 import ./vectors { Vectors, largest, length, normalize, set_difference }
 
 // Since hubs come first, `to` is a hub only if `from` is one too.
@@ -92,7 +93,7 @@ pub fn Network.rise(self, before: Vectors, after: Vectors) -> F64 {
     }
 
     // For lengths a and b, b - a is (b² - a²) / (b + a).
-    scale = precise.scale_for_squaring(max(largest(span), largest(new_span)))
+    scale = scaling.scale_for_squaring(max(largest(span), largest(new_span)))
     for edit x in span { x *= scale }
     for edit x in new_span { x *= scale }
     lengths = length(span) + length(new_span)

@@ -106,7 +106,7 @@ fn costs_more(
 ) -> Bool {
   costs = costs_of(problem, customers, layout) else return true
   others = costs_of(problem, customers, than) else panic("the search found that layout")
-  share = if ties is :exact { 1.0 - 4e-15 } else { 1.0 }
+  share = if ties is :exact { 1.0 - precise.least_saving } else { 1.0 }
   terms = costs + others.map(((cost, power)) => (-share * cost, power))
   top = terms.map(((_, power)) => power).max() else return false
   math.exact_sum(terms.map(((cost, power)) => cost.ldexp(power - top))) > 0.0
@@ -126,22 +126,14 @@ fn costs_of(problem: Problem, customers: [Customer], layout: Layout) -> List<(F6
     from = position_of(problem, layout, link.from)
     to = position_of(problem, layout, link.to)
     if link.is_idle() or from == to { continue }
-    (length, length_power) = try split_distance(try from, try to)
+    (unit_power, scaled) = precise.scaled_distance(try from, try to)
+    if unit_power > 0 { return none }
+    (length, length_power) = scaled.frexp()
     (weight, weight_power) = link.weight.frexp()
-    costs.push((weight * length, weight_power + length_power))
+    costs.push((weight * length, weight_power + length_power + unit_power))
   }
 
   costs
-}
-
-fn split_distance(from: [F64], to: [F64]) -> (F64, Int)? {
-  rough = precise.distance(from, to).value()
-  if not rough.is_finite() { return none }
-
-  // A tiny distance only has all its digits in a smaller unit.
-  shift = if rough < 1e-280 { 600 } else { 0 }
-  (length, power) = precise.distance(from, to, (1.0).ldexp(shift)).value().frexp()
-  (length, power - shift)
 }
 
 // All that the caller has said about one hub.

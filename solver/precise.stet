@@ -2,6 +2,7 @@
 // than plain arithmetic would lose, and the total would seem to go up and down at random.
 
 import big { Integer }
+import ./scaling { magnifier, scale_for_squaring, shrinker, tiny_cost, tiny_distance }
 
 // The number high + low, where low holds what rounding left out of high.
 pub data Wide { high: F64 = 0.0, low: F64 = 0.0 }
@@ -36,10 +37,11 @@ pub fn Wide.value(self) -> F64 { @high + @low }
 // terms are kept apart, times `magnifier`, and only their sum is rounded.
 pub type Cost { plain: Wide, magnified: Wide }
 
-const magnifier = (1.0).ldexp(600)
-const tiny = (1.0).ldexp(-800)
+// The least saving that counts, as a share of the total. Each cost and each total is rounded, so a
+// smaller one may not be real, and a search that took it might never end.
+pub const least_saving = 4e-15
 
-fn is_tiny(weight: F64, length: F64) -> Bool { length < tiny or weight * length < tiny }
+fn is_tiny(weight: F64, length: F64) -> Bool { length < tiny_cost or weight * length < tiny_cost }
 
 pub fn Cost.new() -> Cost { Cost { plain: Wide {}, magnified: Wide {} } }
 
@@ -98,6 +100,20 @@ pub fn distance(from: [F64], to: [F64], factor: F64 = 1.0) -> Wide {
   Wide { high: root * (factor / scale), low: rest * (factor / scale) }
 }
 
+// Returns the distance as a power of two and a length in that unit, so that it has all its digits
+// however small or large it is. The power is 0 for an ordinary distance, and the pairs compare as
+// the distances do.
+pub fn scaled_distance(from: [F64], to: [F64]) -> (Int, F64) {
+  length = distance(from, to).value()
+  if length < tiny_distance {
+    return (-scaling.magnifier_power, distance(from, to, magnifier).value())
+  }
+
+  if length.is_finite() { return (0, length) }
+  shrunk = distance(from.map(x => x * shrinker), to.map(x => x * shrinker))
+  (scaling.shrinker_power, shrunk.value())
+}
+
 // Returns the square of the distance with no rounding at all, as a whole number of a tiny unit.
 pub fn exact_square(from: [F64], to: [F64]) -> Integer {
   require from.size == to.size
@@ -112,17 +128,4 @@ fn whole(x: F64) -> Integer {
   (fraction, power) = x.frexp()
   digits = Integer.from_float(fraction.ldexp(53)) else panic("coordinates are finite")
   digits.shl(power + 1074)
-}
-
-const large = (1.0).ldexp(300)
-
-// Returns a power of two that brings a number to where its square can't overflow or underflow.
-pub fn scale_for_squaring(magnitude: F64) -> F64 {
-  if magnitude > large {
-    1.0 / (large * large)
-  } else if magnitude < 1.0 / large {
-    large * large
-  } else {
-    1.0
-  }
 }

@@ -15,6 +15,15 @@ test "a distance that's too large isn't finite" {
   expect not distance([-1e308], [1e308]).value().is_finite()
 }
 
+test "scaled distances keep their digits and their order, from the smallest to the largest" {
+  ends = [5e-324, 1e-300, tiny_distance, tiny_cost, 1.0, 1e300, 1e308, F64.max_value()]
+  expect ends.map(x => scaled_distance([-x, 0.0], [x, x])).is_sorted()
+  expect scaled_distance([0.0, 0.0], [3.0, 4.0]) == (0, 5.0)
+
+  (power, length) = scaled_distance([0.0, 0.0], [5e-324, 5e-324])
+  expect length.ldexp(power + 1074) == (2.0).sqrt()
+}
+
 test "a distance has about twice the digits of an F64" (from: [i32; 3], to: [i32; 3]) {
   var squares = big.Nat.zero()
   for k in 0..3 {

@@ -2,7 +2,7 @@
 
 import big { Integer }
 import ./customers as clients { Customer }
-import ./precise
+import ./precise { scaled_distance }
 import ./problem { End, Link, Problem }
 
 // A position for each hub, or none for one that's undetermined.
@@ -41,7 +41,7 @@ pub fn nearest(problem: Problem, layout: Layout, customer: Customer) -> End? {
     }
 
     position = position_of(problem, layout, choice) else continue
-    far = remoteness(home, position)
+    far = scaled_distance(home, position)
     if best is none or far < least { (best, least) = (choice, far) }
   }
 
@@ -53,10 +53,10 @@ fn exactly_nearest(problem: Problem, layout: Layout, customer: Customer) -> End?
 
   home = problem.points[customer.point]
   rough = position_of(problem, layout, try nearest(problem, layout, customer))
-  (rank, length) = remoteness(home, rough else panic("the nearest choice has a position"))
+  (power, length) = scaled_distance(home, rough else panic("the nearest choice has a position"))
 
   // A distance that's halfway between two F64s may round either way, so the next one counts too.
-  limit = (rank, length.nextafter(F64.infinity()))
+  limit = (power, length.nextafter(F64.infinity()))
   choices = customer.all_choices(problem)
   var best: End? = none, least = Integer.from_int(0)
   for done, choice in choices {
@@ -70,7 +70,7 @@ fn exactly_nearest(problem: Problem, layout: Layout, customer: Customer) -> End?
     }
 
     position = position_of(problem, layout, choice) else continue
-    if not remoteness(home, position) <= limit { continue }
+    if not scaled_distance(home, position) <= limit { continue }
     square = precise.exact_square(home, position)
     if best is none or square.compare(least) < 0 { (best, least) = (choice, square) }
   }
@@ -83,18 +83,6 @@ pub fn position_of(problem: Problem, layout: Layout, end: End) -> [F64]? {
     :hub(hub) => try layout[hub]
     :point(point) => problem.points[point]
   }
-}
-
-const shrink = (1.0).ldexp(-64)
-const magnifier = (1.0).ldexp(600)
-
-// Returns a key that puts distances in order. One that's too small for an F64 to have all its
-// digits, or too large for it, is rescaled and ranked before or after the rest.
-fn remoteness(from: [F64], to: [F64]) -> (Int, F64) {
-  length = precise.distance(from, to).value()
-  if length < 1e-280 { return (-1, precise.distance(from, to, magnifier).value()) }
-  if length.is_finite() { return (0, length) }
-  (1, precise.distance(from.map(x => x * shrink), to.map(x => x * shrink)).value())
 }
 
 // Returns a link for each customer, from what serves it to its point. One of weight 0 is linked to
@@ -202,5 +190,5 @@ spec fn reach(problem: Problem, layout: Layout, customer: Customer, choice: End)
     :point(point) => try problem.points.get(point)
   }
 
-  if home.size == position.size { remoteness(home, position) } else { none }
+  if home.size == position.size { scaled_distance(home, position) } else { none }
 }

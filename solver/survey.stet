@@ -8,6 +8,7 @@ import ./customers { Customer }
 import ./groups
 import ./precise
 import ./problem { End, Problem, makes_sense }
+import ./scaling
 import ./sharing { Layout, nearest, position_of }
 import ./vectors { Vectors }
 
@@ -221,7 +222,7 @@ pub fn distance(from: [F64], to: [F64]) -> F64 {
 
   var squares = 0.0
   for k, x in to { squares += (x - from[k]) * (x - from[k]) }
-  if 1e-280 < squares < 1e280 { return squares.sqrt() }
+  if scaling.is_safe_sum_of_squares(squares) { return squares.sqrt() }
 
   length = precise.distance(from, to).value()
   if length.is_finite() { length } else { F64.infinity() }

@@ -1,6 +1,6 @@
 // Lists of vectors, and arithmetic on vectors of any dimension.
 
-import ./precise
+import ./scaling
 
 // Vectors of one dimension, stored end to end.
 pub data Vectors { count: Size, dimension: Size, values: List<F64> }
@@ -92,10 +92,10 @@ pub fn dot(a: [F64], b: [F64]) -> F64 {
 
 pub fn length(vector: [F64]) -> F64 {
   squares = dot(vector, vector)
-  if 1e-280 < squares < 1e280 { return squares.sqrt() }
+  if scaling.is_safe_sum_of_squares(squares) { return squares.sqrt() }
 
   var scaled_squares = 0.0
-  scale = precise.scale_for_squaring(largest(vector))
+  scale = scaling.scale_for_squaring(largest(vector))
   for x in vector { scaled_squares += (x * scale) * (x * scale) }
   scaled_squares.sqrt() / scale
 }
@@ -110,7 +110,7 @@ pub fn largest(vector: [F64]) -> F64 {
 // Gives the vector a length of 1, unless it has none. It's rescaled first, since an F64 has too few
 // digits for a tiny length.
 pub fn normalize(edit vector: [F64]) {
-  scale = precise.scale_for_squaring(largest(vector))
+  scale = scaling.scale_for_squaring(largest(vector))
   for edit x in vector { x *= scale }
   size = length(vector)
   if size > 0.0 {
