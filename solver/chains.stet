@@ -4,24 +4,23 @@ import ./customers { Customer }
 import ./groups
 import ./problem { End, Problem, makes_sense }
 import ./sharing { Layout, nearest, position_of }
-import ./survey { distance }
+import ./survey { Survey, distance }
 
 // The chains of that kind in one layout, and the customers that could leave or join them.
 pub type Chains {
   problem: read Problem,
+  customers: [Customer],
   layout: read Layout,
-  clients: List<Client>,
+  survey: read Survey,
   // Each chain is known by its first hub.
   first_hubs: List<Size>,
   loose: Map<Size, Chain>,
-  // For each place that a hub may go to, the chains whose first client is in reach of it.
+  // For each place that a hub may go to, the chains whose first customer is in reach of it.
   nearby: Map<End, List<Size>> = Map(),
 }
 
-// A customer that has a weight, what serves it, and how near a hub has to come to compete.
-data Client { customer: Size, point: Int, server: End, reach: F64 }
-
-data Chain { cost: F64 = 0.0, clients: List<Client> = [] }
+// What a chain's links cost, and the survey's standings of the customers that it serves.
+data Chain { cost: F64 = 0.0, served: List<Size> = [] }
 
 // The chains that a move might leave with no customers, and what their links cost.
 pub type Risk { chains: List<Size> = [], pub readonly cost: F64 = 0.0 }
@@ -29,7 +28,12 @@ pub type Risk { chains: List<Size> = [], pub readonly cost: F64 = 0.0 }
 pub fn Risk.is_empty(self) -> Bool { @chains.is_empty() }
 
 // Returns none if `layout` has no such chains.
-pub fn Chains.of(problem: Problem, customers: [Customer], layout: Layout) -> Chains? {
+pub fn Chains.of(
+  problem: Problem,
+  customers: [Customer],
+  layout: Layout,
+  survey: Survey,
+) -> Chains? {
   proved require makes_sense(problem)
 
   first_hubs = groups.first_linked_hubs(problem)
@@ -45,25 +49,18 @@ pub fn Chains.of(problem: Problem, customers: [Customer], layout: Layout) -> Cha
 
   if loose.is_empty() { return none }
 
-  var clients = List<Client>()
-  for i, customer in customers {
-    if customer.weight == 0.0 { continue }
-    server = nearest(problem, layout, customer) else panic("a customer with a weight is served")
-    position = position_of(problem, layout, server) else panic("a server has a position")
-    reach = survey.with_leeway(distance(problem.points[customer.point], position))
-    client = Client { customer: i, point: customer.point, server, reach }
-    clients.push(client)
-    if server is :hub(hub) and edit loose.get(first_hubs[hub]) is some(chain) {
-      chain.clients.push(client)
+  for i, standing in survey.standings {
+    if standing.server is :hub(hub) and edit loose.get(first_hubs[hub]) is some(chain) {
+      chain.served.push(i)
     }
   }
 
-  loose.retain((_, chain) => not chain.clients.is_empty())
-  var chains = Chains { problem, layout, clients, first_hubs, loose }
+  loose.retain((_, chain) => not chain.served.is_empty())
+  var chains = Chains { problem, customers, layout, survey, first_hubs, loose }
   hubs = List.filled_by(problem.hub_count, hub => End.hub(hub))
   for site in customers.map(customer => End.point(customer.point)) + hubs {
     chains.nearby[site] = chains.loose.filter_map((first, chain) => {
-      if chains.is_in_reach(chain.clients[0], site) { some(first) } else { none }
+      if chains.is_in_reach(chain.served[0], site) { some(first) } else { none }
     })
   }
 
@@ -84,8 +81,9 @@ pub fn Chains.risk(self, hubs: [Size], sites: [End]) -> Risk {
 
 fn Chains.add_if_at_risk(self, edit risk: Risk, first: Size, hubs: [Size], sites: [End]) {
   chain = @loose.get(first) else return
-  if not risk.chains.has(first) and chain.clients.all(client => {
-    hubs.any(hub => client.server == :hub(hub)) or sites.any(site => @is_in_reach(client, site))
+  if not risk.chains.has(first) and chain.served.all(i => {
+    server = @survey.standings[i].server
+    hubs.any(hub => server == :hub(hub)) or sites.any(site => @is_in_reach(i, site))
   }) {
     risk.chains.push(first)
     risk.cost += chain.cost
@@ -100,25 +98,26 @@ pub fn Chains.at_best(self, risk: Risk, hub: Size, saving: F64) -> F64 {
 }
 
 // Says whether some chain at risk has no customers in `moved`, in which hubs have come to `sites`.
-pub fn Chains.is_any_emptied(
-  self,
-  risk: Risk,
-  sites: [End],
-  customers: [Customer],
-  moved: Layout,
-) -> Bool {
-  risk.chains.any(first => not @clients.any(client => {
-    (@is_in_chain(client.server, first) or sites.any(site => @is_in_reach(client, site)))
-      and nearest(@problem, moved, customers[client.customer]) is some(server)
-      and @is_in_chain(server, first)
-  }))
+pub fn Chains.is_any_emptied(self, risk: Risk, sites: [End], moved: Layout) -> Bool {
+  risk.chains.any(first => @is_emptied(first, sites, moved))
+}
+
+fn Chains.is_emptied(self, first: Size, sites: [End], moved: Layout) -> Bool {
+  for i, standing in @survey.standings {
+    if (@is_in_chain(standing.server, first) or sites.any(site => @is_in_reach(i, site)))
+        and nearest(@problem, moved, @customers[standing.customer]) is some(server)
+        and @is_in_chain(server, first) {
+      return false
+    }
+  }
+
+  true
 }
 
 fn Chains.is_in_chain(self, end: End, first: Size) -> Bool {
   end is :hub(hub) and @first_hubs[hub] == first
 }
 
-fn Chains.is_in_reach(self, client: Client, site: End) -> Bool {
-  position = position_of(@problem, @layout, site) else return false
-  distance(@problem.points[client.point], position) <= client.reach
+fn Chains.is_in_reach(self, standing: Size, site: End) -> Bool {
+  position_of(@problem, @layout, site) is some(position) and @survey.is_in_reach(standing, position)
 }

@@ -138,7 +138,7 @@ pub fn split(problem: Problem, is_anchored: [Bool]) -> List<Group> {
         == if other < index and counts(earlier, is_anchored) { 1 } else { 0 }
     }
 
-    if link.weight == 0.0 or link.from == link.to { continue }
+    if link.is_idle() { continue }
     hub = hub_of(link)
     if hub is some(linked) and not is_anchored[linked] { continue }
     groups[hub.map(linked => group_of[linked]) else 0].add_link(problem, index, node_of)

@@ -92,7 +92,7 @@ fn Look.by_relay(self) -> Layout? {
 
 fn Look.chains(self) -> Chains? {
   recheck(@problem)
-  Chains.of(@problem, @customers, @layout)
+  Chains.of(@problem, @customers, @layout, @survey)
 }
 
 // Returns the layout after the move, if that meets the goal.
@@ -147,7 +147,7 @@ data Hope { move: Move, hub: Size, sites: List<End>, risk: Risk }
 fn Look.first_to_pay(self, chains: Chains, take hopes: List<Hope>) -> Layout? {
   hopes.sort_by(hope => hope.hub)
   for hope in hopes {
-    if not chains.is_any_emptied(hope.risk, hope.sites, @customers, @made(hope.move)) { continue }
+    if not chains.is_any_emptied(hope.risk, hope.sites, @made(hope.move)) { continue }
     if @tried(hope.move) is some(moved) { return moved }
   }
 

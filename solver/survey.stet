@@ -15,7 +15,7 @@ import ./vectors { Vectors }
 pub type Survey {
   // These are for the customers that have a weight.
   homes: Vectors,
-  standings: List<Standing>,
+  pub readonly standings: List<Standing>,
   // For each hub, the problem's own links to it.
   tethers: List<List<Tether>>,
   // For each hub, the standings of the customers that have it on a list, and may feel its swap.
@@ -24,10 +24,12 @@ pub type Survey {
   pub readonly leaders: List<Size>,
 }
 
-data Standing {
+// How one customer is served in the layout.
+pub type Standing {
+  // An index into the customers.
+  pub readonly customer: Size,
   weight: F64,
-  // The hub that serves the customer, or none if a point does.
-  hub: Int?,
+  pub readonly server: End,
   // How far it is from what serves it, and from the nearest of its other choices.
   length: F64,
   fallback: F64,
@@ -49,7 +51,7 @@ pub fn Survey.new(problem: Problem, customers: [Customer], layout: Layout) -> Su
 
   var tethers = List.filled(problem.hub_count, List<Tether>())
   for link in problem.links {
-    if link.weight == 0.0 or link.from == link.to { continue }
+    if link.is_idle() { continue }
     for (near_end, far_end) in [(link.from, link.to), (link.to, link.from)] {
       :hub(hub) = near_end else continue
       position = layout[hub] else continue
@@ -59,30 +61,35 @@ pub fn Survey.new(problem: Problem, customers: [Customer], layout: Layout) -> Su
     }
   }
 
-  paying = customers.filter(customer => customer.weight > 0.0)
-  standings = paying.map(customer => standing_of(problem, layout, leaders, customer))
+  var homes = Vectors.zeros(0, problem.dimension()), standings = List<Standing>()
+  for index, customer in customers {
+    if customer.weight == 0.0 { continue }
+    homes.push(problem.points[customer.point])
+    standings.push(standing_of(problem, layout, leaders, customer, index))
+  }
+
   var listers = List.filled(problem.hub_count, List<Size>())
   for i, standing in standings {
     listed = standing.listed else continue
 
     // Unless a hub that it can't use is nearer than its own, only a swap of its own matters to it.
-    if is_tempted(layout, problem.points[paying[i].point], standing.length, listed) {
+    if is_tempted(layout, homes.at(i), standing.length, listed) {
       for leader in listed.iter() { listers[leader].push(i) }
-    } else if standing.hub is some(hub) {
+    } else if standing.server is :hub(hub) {
       listers[hub].push(i)
     }
   }
 
-  Survey {
-    homes: Vectors.of(paying.map(customer => problem.points[customer.point]), problem.dimension()),
-    standings,
-    tethers,
-    listers,
-    leaders,
-  }
+  Survey { homes, standings, tethers, listers, leaders }
 }
 
-fn standing_of(problem: Problem, layout: Layout, leaders: [Size], customer: Customer) -> Standing {
+fn standing_of(
+  problem: Problem,
+  layout: Layout,
+  leaders: [Size],
+  customer: Customer,
+  index: Size,
+) -> Standing {
   server = nearest(problem, layout, customer) else panic("a customer with a weight is served")
   var length = F64.infinity(), fallback = F64.infinity(), listed = BitSet.new()
   for choice in customer.all_choices(problem) {
@@ -93,8 +100,9 @@ fn standing_of(problem: Problem, layout: Layout, leaders: [Size], customer: Cust
   }
 
   Standing {
+    customer: index,
     weight: customer.weight,
-    hub: if server is :hub(hub) { hub } else { none },
+    server,
     length,
     fallback,
     listed: customer.choices.map(_ => listed),
@@ -126,7 +134,7 @@ pub fn Survey.savings_at(self, site: [F64], losses: Losses = :counted) -> List<F
       } else {
         for_any_hub += saving
       }
-    } else if losses is :counted and standing.hub is some(hub) {
+    } else if losses is :counted and standing.server is :hub(hub) {
       savings[hub] -= standing.loss_at(length)
     }
   }
@@ -147,7 +155,7 @@ pub fn Survey.saving_in_swap(self, hub: Size, other: Size, site: [F64]) -> F64 {
   for i in @listers[hub] {
     standing = @standings[i]
     if standing.listed is some(leaders) and leaders.has(other) { continue }
-    without_hub = if standing.hub == hub { standing.fallback } else { standing.length }
+    without_hub = if standing.server == :hub(hub) { standing.fallback } else { standing.length }
     saving += standing.weight * (standing.length - min(distance(@homes.at(i), site), without_hub))
   }
 
@@ -177,7 +185,7 @@ fn Survey.handovers_at(self, hub: Size, place: [F64], spares: [Int]) -> List<Han
   var near = List<(Size, F64)>()
   for i, standing in @standings {
     length = distance(@homes.at(i), place)
-    if length <= with_leeway(standing.length) { near.push((i, length)) }
+    if length <= standing.reach() { near.push((i, length)) }
   }
 
   var handovers = List<Handover>()
@@ -188,7 +196,7 @@ fn Survey.handovers_at(self, hub: Size, place: [F64], spares: [Int]) -> List<Han
       if standing.listed?.has(leader) else true {
         handover.gain += standing.weight * max(standing.length - length, 0.0)
         is_used = true
-      } else if standing.hub == hub {
+      } else if standing.server == :hub(hub) {
         handover.stranded.push(i)
       }
     }
@@ -205,15 +213,20 @@ pub fn Survey.loss_in(self, handover: Handover, site: [F64]) -> F64 {
   handover.stranded.sum(i => max(@standings[i].loss_at(distance(@homes.at(i), site)), 0.0))
 }
 
+// Says whether a hub at `site` would be near enough to compete for the customer of standing i.
+pub fn Survey.is_in_reach(self, i: Size, site: [F64]) -> Bool {
+  distance(@homes.at(i), site) <= @standings[i].reach()
+}
+
+// Returns a bound on what `distance` gives for anything that's as near as the server, or nearer.
+fn Standing.reach(self) -> F64 { @length * (1.0 + 1e-12) + 1e-323 }
+
 // Returns what the customer loses if its hub goes to `length` away.
 fn Standing.loss_at(self, length: F64) -> F64 { @weight * (min(length, @fallback) - @length) }
 
 fn Tether.saving_at(self, site: [F64]) -> F64 {
   @weight * (@length - distance(site, @far_position))
 }
-
-// Returns a bound on what `distance` gives for anything that's as near as `length`, or nearer.
-pub fn with_leeway(length: F64) -> F64 { length * (1.0 + 1e-12) + 1e-323 }
 
 // This is faster than precise.distance, and may be off in its last digits. It's infinite if it's
 // too large for an F64.
