@@ -5,7 +5,7 @@ pub module
 part serving
 
 import math
-import ./solver/customers as clients
+import ./solver/demand
 import ./solver/descent { Descent }
 import ./solver/groups
 import ./solver/problem as problems
@@ -16,7 +16,7 @@ import ./solver/vectors { Vectors }
 pub type End = problems.End
 pub type Link = problems.Link
 pub type Problem = problems.Problem
-pub type Customer = clients.Customer
+pub type Customer = demand.Customer
 pub type Invalid = problems.Invalid
 
 pub data Options {

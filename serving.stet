@@ -25,7 +25,7 @@ pub fn serve(problem: Problem, customers: [Customer], options: Options = Options
     fails Invalid | Unsolved {
   claim (fails Invalid) == not can_be_served(problem, customers, options)
   claim if fails Invalid(reason) {
-    is_true_reason(problem, options, reason) or clients.has_fault(problem, customers, reason)
+    is_true_reason(problem, options, reason) or demand.has_fault(problem, customers, reason)
   }
 
   claim if succeeds { is_true_service(problem, customers, result) }
@@ -69,7 +69,7 @@ pub fn serve_best_effort(
 ) -> Service fails Invalid | Unsolved {
   claim (fails Invalid) == not can_be_served(problem, customers, options)
   claim if fails Invalid(reason) {
-    is_true_reason(problem, options, reason) or clients.has_fault(problem, customers, reason)
+    is_true_reason(problem, options, reason) or demand.has_fault(problem, customers, reason)
   }
 
   claim if succeeds { is_true_service(problem, customers, result) }
@@ -91,7 +91,7 @@ fn alternate(problem: Problem, customers: [Customer], options: Options) -> Endin
     fails Invalid | Unsolved {
   claim (fails Invalid) == not can_be_served(problem, customers, options)
   claim if fails Invalid(reason) {
-    is_true_reason(problem, options, reason) or clients.has_fault(problem, customers, reason)
+    is_true_reason(problem, options, reason) or demand.has_fault(problem, customers, reason)
   }
 
   claim if succeeds { is_true_service(problem, customers, result.service) }
@@ -117,15 +117,15 @@ fn alternate(problem: Problem, customers: [Customer], options: Options) -> Endin
 
   problems.check(problem)
   if not 0.0 <= options.tolerance <= 1.0 { fail Invalid.tolerance }
-  clients.check(problem, customers)
+  demand.check(problem, customers)
 
   first_layout: Layout = match problem.start {
     some(start) => start.map(position => some(position))
     none => seeding.spread(problem, customers)
   }
 
-  first_served_by = share_out(problem, customers, first_layout)
-  var linked = with_links(problem, links_of(customers, first_served_by))
+  spec first_served_by = share_out(problem, customers, first_layout)
+  var linked = with_customers(problem, customers, first_layout, :rounded)
   spec first_linked = linked
   var totals = List<F64>(), resharings = 0
   var visits = Visits {}, upsets = Visits {}, departures = Visits {}
@@ -311,8 +311,10 @@ fn placed(linked: Problem, options: Options, motion: Motion) -> Placement fails 
   }
 }
 
-fn with_links(problem: Problem, added: [Link]) -> Problem {
-  Problem { ..problem, links: problem.links + added }
+fn with_customers(problem: Problem, customers: [Customer], layout: Layout, ties: Ties) -> Problem {
+  links = sharing.links_at(problem, customers, layout, ties)
+    else panic("every customer has a choice with a position")
+  Problem { ..problem, links }
 }
 
 fn has_links(linked: Problem, added: [Link]) -> Bool {
@@ -326,8 +328,7 @@ fn starting_at(problem: Problem, customers: [Customer], layout: Layout, ties: Ti
 
 // Returns the problem of placing the hubs from `layout`, with each customer at its nearest choice.
 fn linked_at(problem: Problem, customers: [Customer], layout: Layout, ties: Ties) -> Problem {
-  served_by = share_out(problem, customers, layout, ties)
-  var linked = with_links(problem, links_of(customers, served_by))
+  var linked = with_customers(problem, customers, layout, ties)
 
   // A hub with no position serves nobody, so it stays undetermined and its start isn't used.
   linked.start = layout.map(position => position else List.filled(problem.dimension(), 0.0))
@@ -387,7 +388,7 @@ spec fn finds_move(
 }
 
 spec fn can_be_served(problem: Problem, customers: [Customer], options: Options) -> Bool {
-  is_sound(problem, options) and clients.make_sense(problem, customers)
+  is_sound(problem, options) and demand.make_sense(problem, customers)
 }
 
 // Customers are at their nearest choices, and the placement is true to that sharing.

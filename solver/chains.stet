@@ -1,6 +1,6 @@
 // Chains of linked hubs that have no link to a fixed point, so that only customers anchor them.
 
-import ./customers { Customer }
+import ./demand { Customer }
 import ./groups
 import ./problem { End, Problem, makes_sense }
 import ./sharing { Layout, nearest, position_of }

@@ -1,12 +1,12 @@
 // Looks for a way out of a layout in which each hub is already at its best for its own customers.
 
 import ./chains { Chains, Risk }
-import ./customers { Customer }
+import ./demand { Customer }
 import ./groups
 import ./precise { Cost, least_saving }
 import ./problem { End, Link, Problem, recheck }
 import ./scaling { magnified_weight, tiny_cost }
-import ./sharing { Layout, links_of, position_of, share_out }
+import ./sharing { Layout, links_at, position_of }
 import ./survey { Handover, Survey }
 
 // Puts a hub on one of the problem's points, or swaps the positions of two hubs. In a relay, an
@@ -233,7 +233,7 @@ fn Look.put(self, edit layout: Layout, moving: Size, site: List<F64>) {
 
 // Returns the total with each customer at its nearest choice. It isn't finite if it's too large.
 fn total_of(problem: Problem, customers: [Customer], layout: Layout) -> F64 {
-  links = problem.links + links_of(customers, share_out(problem, customers, layout))
+  links = links_at(problem, customers, layout) else panic("no move takes a position away")
   linked = Problem { ..problem, links }
   recheck(linked)
   is_anchored = groups.anchored_hubs(linked)

@@ -1,11 +1,11 @@
 // Numbers the hubs from west to east, as far as the caller's links and lists of choices allow.
 
 import math
-import ./customers { Customer }
+import ./demand { Customer }
 import ./orders
 import ./precise
 import ./problem { End, Problem, key_of }
-import ./sharing { Layout, Ties, links_of, position_of, share_out }
+import ./sharing { Layout, Ties, links_at, position_of }
 
 // Returns the hub that should get each number, or none if they all keep the ones that they have.
 pub fn new_order(
@@ -116,13 +116,9 @@ fn costs_more(
 // that none underflows. It's none if one of them has an end with no position, or too great a
 // length.
 fn costs_of(problem: Problem, customers: [Customer], layout: Layout) -> List<(F64, Int)>? {
-  served_by = share_out(problem, customers, layout)
-  for i, customer in customers {
-    if customer.weight > 0.0 and served_by[i] is none { return none }
-  }
-
+  links = try links_at(problem, customers, layout)
   var costs = List<(F64, Int)>()
-  for link in problem.links + links_of(customers, served_by) {
+  for link in links {
     from = position_of(problem, layout, link.from)
     to = position_of(problem, layout, link.to)
     if link.is_idle() or from == to { continue }

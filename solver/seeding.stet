@@ -1,7 +1,7 @@
 // Spreads the hubs over the customers, to get a first sharing when the caller gave no start.
 
 import bitset { BitSet }
-import ./customers { Customer }
+import ./demand { Customer }
 import ./precise
 import ./problem { End, Problem }
 import ./sharing { Layout, nearest, position_of }

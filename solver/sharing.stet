@@ -1,7 +1,7 @@
 // Shares customers out among their nearest choices.
 
 import big { Integer }
-import ./customers as clients { Customer }
+import ./demand { Customer }
 import ./precise { scaled_distance }
 import ./problem { End, Link, Problem }
 
@@ -83,6 +83,22 @@ pub fn position_of(problem: Problem, layout: Layout, end: End) -> [F64]? {
     :hub(hub) => try layout[hub]
     :point(point) => problem.points[point]
   }
+}
+
+// Returns the problem's own links, and then one for each customer, from its nearest choice. It's
+// none if a customer that has a weight has no choice with a position.
+pub fn links_at(
+  problem: Problem,
+  customers: [Customer],
+  layout: Layout,
+  ties: Ties = :rounded,
+) -> List<Link>? {
+  served_by = share_out(problem, customers, layout, ties)
+  for i, customer in customers {
+    if customer.weight > 0.0 and served_by[i] is none { return none }
+  }
+
+  problem.links + links_of(customers, served_by)
 }
 
 // Returns a link for each customer, from what serves it to its point. One of weight 0 is linked to

@@ -45,6 +45,16 @@ test "exact ties go to the first listed, and distances that only round alike to 
   expect share_out(problem, customers, [none, none, none], :exact) == [none]
 }
 
+test "a layout has no links if it leaves a customer that has a weight unserved" {
+  problem = Problem { ..road, links: [Link { from: :hub(1), to: :point(0) }] }
+  customer = Customer { point: 2, choices: [:hub(0)] }
+  expect links_at(problem, [customer], [at(1.0), at(2.0), none])
+    == problem.links + [Link { from: :hub(0), to: :point(2) }]
+  expect links_at(problem, [customer], [none, at(2.0), none]) is none
+  expect links_at(problem, [Customer { ..customer, weight: 0.0 }], [none, at(2.0), none])
+    is not none
+}
+
 test "each customer is linked from what serves it, unless it has no weight" {
   customers = [Customer { point: 2, weight: 3.0 }, Customer { point: 1, weight: 0.0 }]
   expect links_of(customers, [some(:hub(1)), each(some(End.hub(0)), none)]) == [

@@ -4,7 +4,7 @@
 // customers prices the move of every hub to one site (Whitaker's fast interchange).
 
 import bitset { BitSet }
-import ./customers { Customer }
+import ./demand { Customer }
 import ./groups
 import ./precise
 import ./problem { End, Problem, makes_sense }
