@@ -17,10 +17,14 @@ pub data Service {
   placement: Placement,
 }
 
-// Serves each customer from its nearest choice, with the hubs placed so that no move of one saves
-// more than the tolerance. Fails with :gap_too_wide if the gap isn't within the tolerance, or else
-// with :move_left if max_rounds ended the search before such a move. Without a start, the hubs are
-// numbered by their positions, as far as links and lists of choices allow.
+// Serves each customer from its nearest choice, with the hubs placed so that no move saves more
+// than the tolerance. A move puts a hub on a customer's point, swaps two hubs, or is a relay, in
+// which an undetermined hub takes the place of one that goes onto a customer's point. Another start
+// may still end with a lower total.
+//
+// Fails with :gap_too_wide if the gap isn't within the tolerance, or else with :move_left if
+// max_rounds ended the search before such a move. Without a start, the hubs are numbered by their
+// positions, as far as links and lists of choices allow.
 pub fn serve(problem: Problem, customers: [Customer], options: Options = Options {}) -> Service
     fails Invalid | Unsolved {
   claim (fails Invalid) == not can_be_served(problem, customers, options)
@@ -166,7 +170,7 @@ fn alternate(problem: Problem, customers: [Customer], options: Options) -> Endin
     var moved: Layout? = none
     if has_links(linked, links_of(customers, served_by)) {
       if not is_at_limit {
-        moved = moves.improved(problem, customers, placement.positions, options.tolerance)
+        moved = moves.by_put_or_swap(problem, customers, placement.positions, options.tolerance)
       }
 
       if moved is none {
@@ -178,17 +182,16 @@ fn alternate(problem: Problem, customers: [Customer], options: Options) -> Endin
           }
         }
 
-        if is_at_limit or change is not :nothing {
-          moved = moves.improved(problem, customers, placement.positions, options.tolerance)
-        }
-
         // New links need a new placing. If that only leads back to them, it has nothing to save.
         is_upset = change is :links and (ties is :exact or upsets.add(linked, placement.total))
 
         // A relay comes last, since the new numbers or links may leave no need for it.
-        if moved is none and (is_at_limit or not is_upset) {
-          moved =
-            moves.improved(problem, customers, placement.positions, options.tolerance, :relays)
+        moved = if is_upset and not is_at_limit {
+          moves.by_put_or_swap(problem, customers, placement.positions, options.tolerance)
+        } else if is_at_limit or change is not :nothing {
+          moves.improved(problem, customers, placement.positions, options.tolerance)
+        } else {
+          moves.by_relay(problem, customers, placement.positions, options.tolerance)
         }
 
         var is_done = moved is none and not is_upset
@@ -215,7 +218,8 @@ fn alternate(problem: Problem, customers: [Customer], options: Options) -> Endin
     } else if is_final {
       panic("the customers were shared out for the layout that the hubs stayed in")
     } else if (resharings + 1) % rounds_between_looks == 0 {
-      moved = moves.improved(problem, customers, placement.positions, options.tolerance, :quick)
+      moved =
+        moves.by_put_or_swap(problem, customers, placement.positions, options.tolerance, :quick)
     }
 
     if moved is not none {
@@ -384,7 +388,6 @@ spec fn finds_move(
   options: Options,
 ) -> Bool {
   moves.improved(problem, customers, layout, options.tolerance) is not none
-    or moves.improved(problem, customers, layout, options.tolerance, :relays) is not none
 }
 
 spec fn can_be_served(problem: Problem, customers: [Customer], options: Options) -> Bool {

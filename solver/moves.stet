@@ -7,29 +7,63 @@ import ./precise { Cost, least_saving }
 import ./problem { End, Link, Problem, recheck }
 import ./scaling { magnified_weight, tiny_cost }
 import ./sharing { Layout, links_at, position_of }
-import ./survey { Handover, Survey }
+import ./survey { Relay, Survey }
 
-// Puts a hub on one of the problem's points, or swaps the positions of two hubs. In a relay, an
-// undetermined hub takes the place of another, which is put on a point.
-type Move = put(Size, Int) | swap(Size, Size) | relay(Size, Size, Int)
+type Move =
+  // A hub goes onto one of the problem's points.
+  | put(Size, Int)
+  // Two hubs swap places.
+  | swap(Size, Size)
+  // An undetermined hub takes the place of a second hub, which goes onto a point.
+  | relay(Size, Size, Int)
 
-// A look is either for puts and swaps or for relays. A quick one skips the rare puts and swaps that
-// only pay by emptying a chain of hubs.
-pub type Scope = quick | thorough | relays
-
-// Returns the layout after a move that saves more than the tolerance's share of the total, if there
-// is one. The survey only proposes a move, and the totals decide.
+// Returns the layout after a move of any kind that saves more than the tolerance's share of the
+// total, if there is one.
 pub fn improved(
   problem: Problem,
   customers: [Customer],
   layout: Layout,
   tolerance: F64,
-  scope: Scope = :thorough,
 ) -> Layout? {
-  if scope is :relays and layout.all(position => position is not none) { return none }
+  by_put_or_swap(problem, customers, layout, tolerance)
+    else by_relay(problem, customers, layout, tolerance)
+}
+
+// A quick look skips the rare moves that only pay by emptying a chain of hubs.
+pub type Effort = quick | thorough
+
+// Does what `improved` does, with only puts and swaps.
+pub fn by_put_or_swap(
+  problem: Problem,
+  customers: [Customer],
+  layout: Layout,
+  tolerance: F64,
+  effort: Effort = :thorough,
+) -> Layout? {
+  with_look(problem, customers, layout, tolerance, look => look.by_put_or_swap(effort))
+}
+
+// Does what `improved` does, with only relays.
+pub fn by_relay(
+  problem: Problem,
+  customers: [Customer],
+  layout: Layout,
+  tolerance: F64,
+) -> Layout? {
+  if layout.all(position => position is not none) { return none }
+  with_look(problem, customers, layout, tolerance, look => look.by_relay())
+}
+
+fn with_look(
+  problem: Problem,
+  customers: [Customer],
+  layout: Layout,
+  tolerance: F64,
+  find: fn(Look) -> Layout?,
+) -> Layout? {
   total = total_of(problem, customers, layout)
   if total >= tiny_cost {
-    return improved_on(total, problem, customers, layout, tolerance, scope)
+    return find(Look.new(problem, customers, layout, total, tolerance))
   }
 
   // Savings this small would lose their digits, so they're worked out in a smaller unit of weight.
@@ -38,33 +72,12 @@ pub fn improved(
   heavy_customers =
     customers.map(customer => Customer { ..customer, weight: magnified_weight(customer.weight) })
   heavy_total = total_of(heavy_problem, heavy_customers, layout)
-  improved_on(heavy_total, heavy_problem, heavy_customers, layout, tolerance, scope)
+  if heavy_total == 0.0 { return none }
+  find(Look.new(heavy_problem, heavy_customers, layout, heavy_total, tolerance))
 }
 
-fn improved_on(
-  total: F64,
-  problem: Problem,
-  customers: [Customer],
-  layout: Layout,
-  tolerance: F64,
-  scope: Scope,
-) -> Layout? {
-  if total == 0.0 { return none }
-  recheck(problem)
-  goal = total - max(tolerance, least_saving) * total
-  look = Look {
-    problem,
-    customers,
-    layout,
-    survey: Survey.new(problem, customers, layout),
-    goal,
-    enough: (total - goal) / 2.0,
-  }
-
-  if scope is :relays { look.by_relay() } else { look.by_put_or_swap(scope) }
-}
-
-// One look for a move that takes the total under `goal`.
+// One look for a move that takes the total under `goal`. The survey only proposes a move, and the
+// totals decide.
 type Look {
   problem: read Problem,
   customers: [Customer],
@@ -75,19 +88,32 @@ type Look {
   enough: F64,
 }
 
-fn Look.by_put_or_swap(self, scope: Scope) -> Layout? {
+fn Look.new(
+  problem: Problem,
+  customers: [Customer],
+  layout: Layout,
+  total: F64,
+  tolerance: F64,
+) -> Look {
+  recheck(problem)
+  goal = total - max(tolerance, least_saving) * total
+  survey = Survey.new(problem, customers, layout)
+  Look { problem, customers, layout, survey, goal, enough: (total - goal) / 2.0 }
+}
+
+fn Look.by_put_or_swap(self, effort: Effort) -> Layout? {
   if @best_put_or_swap() is some(move) and @tried(move) is some(moved) { return moved }
-  if scope is :quick { return none }
+  if effort is :quick { return none }
   chains = try @chains()
   @first_to_pay(chains, @hopeful_puts_and_swaps(chains))
 }
 
 fn Look.by_relay(self) -> Layout? {
-  handovers = @survey.handovers(@layout)
-  if handovers.all(list => list.is_empty()) { return none }
-  if @best_relay(handovers) is some(move) and @tried(move) is some(moved) { return moved }
+  relays = @survey.relays(@layout)
+  if relays.all(list => list.is_empty()) { return none }
+  if @best_relay(relays) is some(move) and @tried(move) is some(moved) { return moved }
   chains = try @chains()
-  @first_to_pay(chains, @hopeful_relays(chains, handovers))
+  @first_to_pay(chains, @hopeful_relays(chains, relays))
 }
 
 fn Look.chains(self) -> Chains? {
@@ -121,16 +147,16 @@ fn Look.best_put_or_swap(self) -> Move? {
   best
 }
 
-fn Look.best_relay(self, handovers: [List<Handover>]) -> Move? {
+fn Look.best_relay(self, relays: [List<Relay>]) -> Move? {
   var best: Move? = none, most = @enough
   for customer in @customers {
     site = @problem.points[customer.point]
     for hub, gain in @survey.savings_at(site, :left_out) {
-      for handover in handovers[hub] {
-        if not gain + handover.gain > most { break }
-        saving = gain + handover.gain - @survey.loss_in(handover, site)
+      for relay in relays[hub] {
+        if not gain + relay.gain > most { break }
+        saving = gain + relay.gain - @survey.loss_in(relay, site)
         if saving > most {
-          (best, most) = (:relay(handover.leader, hub, customer.point), saving)
+          (best, most) = (:relay(relay.undetermined, hub, customer.point), saving)
         }
       }
     }
@@ -189,20 +215,20 @@ fn Look.hopeful_puts_and_swaps(self, chains: Chains) -> List<Hope> {
   hopes
 }
 
-fn Look.hopeful_relays(self, chains: Chains, handovers: [List<Handover>]) -> List<Hope> {
+fn Look.hopeful_relays(self, chains: Chains, relays: [List<Relay>]) -> List<Hope> {
   var hopes = List<Hope>()
   for customer in @customers {
     site = @problem.points[customer.point]
     for hub, gain in @survey.savings_at(site, :left_out) {
-      if handovers[hub].is_empty() { continue }
+      if relays[hub].is_empty() { continue }
       sites = [End.point(customer.point), End.hub(hub)]
       risk = chains.risk([hub], sites)
       if risk.is_empty() { continue }
       saving = chains.at_best(risk, hub, gain) + risk.cost
-      for handover in handovers[hub] {
-        if saving + handover.gain <= @enough { break }
-        if saving + handover.gain - @survey.loss_in(handover, site) <= @enough { continue }
-        hopes.push(Hope { move: :relay(handover.leader, hub, customer.point), hub, sites, risk })
+      for relay in relays[hub] {
+        if saving + relay.gain <= @enough { break }
+        if saving + relay.gain - @survey.loss_in(relay, site) <= @enough { continue }
+        hopes.push(Hope { move: :relay(relay.undetermined, hub, customer.point), hub, sites, risk })
       }
     }
   }
@@ -216,8 +242,8 @@ fn Look.made(self, move: Move) -> Layout {
   match move {
     :put(hub, point) => @put(edit layout, hub, @problem.points[point])
     :swap(a, b) => layout.swap(a, b)
-    :relay(spare, hub, point) => {
-      @put(edit layout, spare, @layout[hub] else panic("it has a place to hand over"))
+    :relay(undetermined, hub, point) => {
+      @put(edit layout, undetermined, @layout[hub] else panic("it has a place to leave"))
       @put(edit layout, hub, @problem.points[point])
     }
   }

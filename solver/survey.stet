@@ -162,55 +162,56 @@ pub fn Survey.saving_in_swap(self, hub: Size, other: Size, site: [F64]) -> F64 {
   saving
 }
 
-// What comes of an undetermined hub's taking the place that another hub leaves.
-pub type Handover {
-  pub readonly leader: Size,
+// What comes of an undetermined hub's taking the place that another hub leaves, wherever that goes.
+pub type Relay {
+  pub readonly undetermined: Size,
   // What's saved by the customers that couldn't use that place before.
   pub readonly gain: F64,
   // The standings of the other hub's customers that may not use the new one.
-  stranded: List<Size>,
+  left_behind: List<Size>,
 }
 
-// Returns each hub's handovers to a leader that someone might use there, the greatest gain first.
-pub fn Survey.handovers(self, layout: Layout) -> List<List<Handover>> {
-  spares = List
+// Returns the relays that could fill each hub's place and be of use there, the greatest gain first.
+pub fn Survey.relays(self, layout: Layout) -> List<List<Relay>> {
+  // An undetermined chain moves as one, so one of its hubs stands for it.
+  candidates = List
     .filled_by(layout.size, hub => hub)
     .filter(hub => layout[hub] is none and @leaders[hub] == hub)
   List.filled_by(layout.size, hub => {
-    if layout[hub] is some(place) { @handovers_at(hub, place, spares) } else { [] }
+    if layout[hub] is some(place) { @relays_at(hub, place, candidates) } else { [] }
   })
 }
 
-fn Survey.handovers_at(self, hub: Size, place: [F64], spares: [Int]) -> List<Handover> {
+fn Survey.relays_at(self, hub: Size, place: [F64], candidates: [Int]) -> List<Relay> {
   var near = List<(Size, F64)>()
   for i, standing in @standings {
     length = distance(@homes.at(i), place)
     if length <= standing.reach() { near.push((i, length)) }
   }
 
-  var handovers = List<Handover>()
-  for leader in spares {
-    var handover = Handover { leader, gain: 0.0, stranded: [] }, is_used = false
+  var relays = List<Relay>()
+  for undetermined in candidates {
+    var relay = Relay { undetermined, gain: 0.0, left_behind: [] }, is_used = false
     for (i, length) in near {
       standing = @standings[i]
-      if standing.listed?.has(leader) else true {
-        handover.gain += standing.weight * max(standing.length - length, 0.0)
+      if standing.listed?.has(undetermined) else true {
+        relay.gain += standing.weight * max(standing.length - length, 0.0)
         is_used = true
       } else if standing.server == :hub(hub) {
-        handover.stranded.push(i)
+        relay.left_behind.push(i)
       }
     }
 
-    if is_used { handovers.push(handover) }
+    if is_used { relays.push(relay) }
   }
 
-  handovers.sort_by(handover => -handover.gain)
-  handovers
+  relays.sort_by(relay => -relay.gain)
+  relays
 }
 
-// Returns what the stranded customers lose if the hub that leaves goes to `site`.
-pub fn Survey.loss_in(self, handover: Handover, site: [F64]) -> F64 {
-  handover.stranded.sum(i => max(@standings[i].loss_at(distance(@homes.at(i), site)), 0.0))
+// Returns what the customers that are left behind lose if the hub that leaves goes to `site`.
+pub fn Survey.loss_in(self, relay: Relay, site: [F64]) -> F64 {
+  relay.left_behind.sum(i => max(@standings[i].loss_at(distance(@homes.at(i), site)), 0.0))
 }
 
 // Says whether a hub at `site` would be near enough to compete for the customer of standing i.

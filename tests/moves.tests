@@ -5,7 +5,7 @@ import hubs { Customer, Link, Options, Problem, Unsolved }
 import ../solver/moves
 import ./helpers/cases { any_case, with_spare_hubs }
 import ./helpers/examples { at, line, one_at_each }
-import ./helpers/move_model { best_saving, finds_move }
+import ./helpers/move_model { best_saving }
 import ./helpers/service_rules { expect_fair_from_start, served }
 
 fn two_roads() -> Problem {
@@ -138,7 +138,7 @@ test "a relay saves the links of a chain that it leaves with no customers" {
     Customer { point: 1, choices: [:hub(0), :hub(3)] },
   ]
 
-  moved = moves.improved(problem, customers, [at(0.0), none, at(20.0), at(10.0)], 0.9, :relays)
+  moved = moves.by_relay(problem, customers, [at(0.0), none, at(20.0), at(10.0)], 0.9)
   expect moved == [at(10.0), at(0.0), at(20.0), at(10.0)]
 }
 
@@ -172,6 +172,8 @@ test "the best move is found from any layout, however narrowly it counts" (seed:
   case = if each(false, true) { with_spare_hubs(seed, grid) } else { any_case(seed, grid) }
   found = hubs.serve_best_effort(case.problem, case.customers, Options { max_rounds: 0 }).placement
   share = if found.total == 0.0 { 0.0 } else { best_saving(case, found.positions) / found.total }
-  expect not finds_move(case, found.positions, share + 1e-12)
-  if share > 1e-12 { expect finds_move(case, found.positions, share - 1e-12) }
+  expect moves.improved(case.problem, case.customers, found.positions, share + 1e-12) is none
+  if share > 1e-12 {
+    expect moves.improved(case.problem, case.customers, found.positions, share - 1e-12) is not none
+  }
 }

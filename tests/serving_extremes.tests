@@ -2,9 +2,10 @@
 
 import hubs { Customer, Link, Options, Problem, Unsolved }
 import random
+import ../solver/moves
 import ./helpers/cases { Case, any_case, rescaled }
 import ./helpers/examples { at, line, one_at_each }
-import ./helpers/move_model { best_saving, finds_move }
+import ./helpers/move_model { best_saving }
 import ./helpers/service_rules { expect_fair, expect_fair_from_start, expect_from_start, served }
 
 test "no move is left in any unit, even if the total rounds to 0" (seed: u32) {
@@ -149,5 +150,5 @@ test "every call ends with no move left, however few digits there are" (seed: u3
   Case { problem, customers } = on_a_small_grid(seed, each(4, 6, 30), length, weight)
   found = hubs.serve_best_effort(problem, customers)
   expect_fair(problem, customers, found, pull_grain: 5e-324)
-  expect not finds_move(Case { problem, customers }, found.placement.positions, 1e-9)
+  expect moves.improved(problem, customers, found.placement.positions, 1e-9) is none
 }

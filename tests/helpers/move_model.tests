@@ -1,6 +1,5 @@
 // A slow model of the moves, which tries each one and adds up the whole total again.
 
-import ../../solver/moves
 import ./cases { Case }
 import ./service_rules { Layout, reached, total_of }
 
@@ -41,10 +40,4 @@ pub fn best_saving(case: Case, layout: Layout) -> F64 {
   }
 
   most
-}
-
-pub fn finds_move(case: Case, layout: Layout, tolerance: F64) -> Bool {
-  [moves.Scope.thorough, :relays].any(scope => {
-    moves.improved(case.problem, case.customers, layout, tolerance, scope) is not none
-  })
 }
