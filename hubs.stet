@@ -2,7 +2,7 @@
 
 pub module
 
-part serving
+part serving, claims, proofs/serving
 
 import math
 import ./solver/demand
@@ -170,40 +170,6 @@ fn solve(problem: Problem, options: Options, motion: Motion) -> Placement fails 
   proof sums.histories_add_up(problem, is_anchored, layout, parts, layouts, histories, totals)
   gap = gap_between(total, math.exact_sum(floors))
   Placement { positions: found_positions, pulls, total, gap, totals }
-}
-
-// The total is that of the positions, and the first of the totals is that of the caller's start.
-spec fn has_true_totals(problem: Problem, placement: Placement) -> Bool {
-  is_anchored = placement.positions.map(position => position is not none)
-  layout = placement.positions.map(position => position else [])
-  first = placement.totals.first() else return false
-  sums.is_total(placement.total, problem, is_anchored, layout)
-    and if problem.start is some(start) { sums.is_total(first, problem, is_anchored, start) }
-}
-
-// No step raises the total, so the answer is no worse than the start.
-spec fn never_rises(placement: Placement) -> Bool {
-  totals = placement.totals
-  totals.size > 0
-    and identical(placement.total, totals[totals.size - 1])
-    and placement.total <= totals[0]
-    and every step in 1..totals.size { totals[step] <= totals[step - 1] }
-}
-
-spec fn is_sound(problem: Problem, options: Options) -> Bool {
-  problems.makes_sense(problem) and 0.0 <= options.tolerance <= 1.0
-}
-
-spec fn is_true_reason(problem: Problem, options: Options, reason: Invalid) -> Bool {
-  problems.has_fault(problem, reason)
-    or (reason is :tolerance and not 0.0 <= options.tolerance <= 1.0)
-}
-
-spec fn has_anchored_positions(problem: Problem, placement: Placement) -> Bool {
-  groups.marks_chains(problem, placement.positions.map(position => position is not none))
-    and every position in placement.positions {
-      if position is some(coordinates) { coordinates.size == problem.dimension() }
-    }
 }
 
 // Returns the problem of one hub with a link to each point, in order. Without weights, each is 1.

@@ -380,151 +380,3 @@ fn falling(totals: [F64], hub_count: Size) -> List<F64> {
 fn most_by_rounding(total: F64, hub_count: Size) -> F64 {
   total * (1.0 + 1e-14) + 1e-323 * F64(hub_count + 1)
 }
-
-spec fn finds_move(
-  problem: Problem,
-  customers: [Customer],
-  layout: Layout,
-  options: Options,
-) -> Bool {
-  moves.improved(problem, customers, layout, options.tolerance) is not none
-}
-
-spec fn can_be_served(problem: Problem, customers: [Customer], options: Options) -> Bool {
-  is_sound(problem, options) and demand.make_sense(problem, customers)
-}
-
-// Customers are at their nearest choices, and the placement is true to that sharing.
-spec fn is_true_service(problem: Problem, customers: [Customer], service: Service) -> Bool {
-  placement = service.placement
-  is_anchored = placement.positions.map(position => position is not none)
-  layout = placement.positions.map(position => position else [])
-  is_fair(problem, customers, service) and never_rises(placement) and any linked: Problem {
-    is_linked(linked, problem, customers, service.served_by)
-      and groups.marks_chains(linked, is_anchored)
-      and sums.is_total(placement.total, linked, is_anchored, layout)
-  }
-}
-
-// Rounded distances say which choice is the nearest, or else exact ones settle their ties.
-spec fn is_fair(problem: Problem, customers: [Customer], service: Service) -> Bool {
-  layout = service.placement.positions
-  sharing.are_nearest(service.served_by, problem, customers, layout, :rounded)
-    or sharing.are_nearest(service.served_by, problem, customers, layout, :exact)
-}
-
-proof fn starts_truly(
-  problem: Problem,
-  customers: [Customer],
-  linked: Problem,
-  served_by: List<End?>,
-  placement: Placement,
-) {
-  require if problem.start is some(start) {
-    sharing.are_nearest(
-      served_by,
-      problem,
-      customers,
-      start.map(position => some(position)),
-      :rounded,
-    )
-  }
-
-  require is_linked(linked, problem, customers, served_by)
-    and identical(linked.start, problem.start)
-  require has_anchored_positions(linked, placement) and has_true_totals(linked, placement)
-  claim is_first_total(placement.totals[0], problem, customers)
-}
-
-proof fn ends_truly(
-  problem: Problem,
-  customers: [Customer],
-  linked: Problem,
-  service: Service,
-  first: F64,
-) {
-  spec placement = service.placement
-
-  require is_fair(problem, customers, service)
-  require is_linked(linked, problem, customers, service.served_by)
-  require is_placement_of(linked, placement) and never_rises(placement)
-  require is_first_total(first, problem, customers)
-  require identical(placement.totals[0], first)
-    or (identical(placement.totals[0], placement.total)
-      and placement.total <= most_by_rounding(first, problem.hub_count))
-
-  claim is_true_service(problem, customers, service)
-    and begins_at_start(problem, customers, placement)
-}
-
-// The hubs that have positions, and the total, are true to a problem that makes sense.
-spec fn is_placement_of(linked: Problem, placement: Placement) -> Bool {
-  problems.makes_sense(linked)
-    and matching.is_true_layout(linked, placement.total, placement.positions)
-    and identical(placement.totals.last(), some(placement.total))
-}
-
-spec fn is_numbered(problem: Problem, customers: [Customer], placement: Placement) -> Bool {
-  if problem.start is none and customers.size > 0 {
-    numbering.has_free_hubs_in_order(problem, customers, placement.positions)
-  }
-}
-
-// The first of the totals is the start's, unless the last is above that by rounding.
-spec fn begins_at_start(problem: Problem, customers: [Customer], placement: Placement) -> Bool {
-  given = placement.totals.first() else return false
-  any first: F64 {
-    is_first_total(first, problem, customers)
-      and (identical(given, first)
-        or (identical(given, placement.total)
-          and given <= most_by_rounding(first, problem.hub_count)))
-  }
-}
-
-// If there's a start, this is its total with each customer at its nearest choice.
-spec fn is_first_total(total: F64, problem: Problem, customers: [Customer]) -> Bool {
-  opaque
-
-  start = problem.start else return true
-  any served_by: List<End?> {
-    any linked: Problem {
-      any is_anchored: List<Bool> {
-        sharing.are_nearest(
-          served_by,
-          problem,
-          customers,
-          start.map(position => some(position)),
-          :rounded,
-        )
-          and is_linked(linked, problem, customers, served_by)
-          and groups.marks_chains(linked, is_anchored)
-          and sums.is_total(total, linked, is_anchored, start)
-      }
-    }
-  }
-}
-
-// After its own links, the problem has one for each customer. If that has a weight, then the
-// customer is served, and the link leads from what serves it to its point.
-spec fn is_linked(
-  linked: Problem,
-  problem: Problem,
-  customers: [Customer],
-  served_by: [End?],
-) -> Bool {
-  extends(linked, problem, customers.size)
-    and served_by.size == customers.size
-    and every i, customer in customers {
-      link = linked.links[problem.links.size + i]
-      link.weight == customer.weight
-        and link.to == :point(customer.point)
-        and (customer.weight == 0.0 or served_by[i] == link.from)
-    }
-}
-
-spec fn extends(linked: Problem, problem: Problem, added: Int) -> Bool {
-  identical(linked.points, problem.points)
-    and linked.hub_count == problem.hub_count
-    and linked.links.size == problem.links.size + added
-    and every index, link in problem.links { identical(linked.links.get(index), some(link)) }
-}
