@@ -81,7 +81,7 @@ spec fn begins_at_start(problem: Problem, customers: [Customer], placement: Plac
     is_first_total(first, problem, customers)
       and (identical(given, first)
         or (identical(given, placement.total)
-          and given <= most_by_rounding(first, problem.hub_count)))
+          and given <= history.most_by_rounding(first, problem.hub_count)))
   }
 }
 

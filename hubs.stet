@@ -1,17 +1,15 @@
 // Places one or several linked hubs so that the total weighted straight-line distance is least.
+//
+// This file has every public call. placing.stet and serving.stet do their work, and claims.stet
+// defines the words in their claims.
 
 pub module
 
-part serving, claims, proofs/serving
+part placing, serving, claims, proofs/serving
 
-import math
 import ./solver/demand
-import ./solver/descent { Descent }
-import ./solver/groups
 import ./solver/problem as problems
-import ./solver/search { search }
-import ./solver/totals as sums
-import ./solver/vectors { Vectors }
+import ./solver/readings { brought_in, is_within_range }
 
 pub type End = problems.End
 pub type Link = problems.Link
@@ -53,6 +51,15 @@ pub fn Placement.undetermined(self) -> List<Int> {
   }
 
   hubs
+}
+
+pub data Service {
+  // What serves each customer. It's none only for one of weight 0 whose choices are all
+  // undetermined.
+  served_by: List<End?>,
+  // This is for the problem with a link added for each customer, in order after its own, from what
+  // serves it to its point. Another sharing of the customers may cost less than `total - gap`.
+  placement: Placement,
 }
 
 pub type Unsolved = too_large | gap_too_wide | move_left
@@ -102,74 +109,72 @@ pub fn place_best_effort(problem: Problem, options: Options = Options {}) -> Pla
   solve(problem, options, :move)
 }
 
-// With :stay, the search only supplies the pulls and the gap, and the hubs are left at their start.
-// With :save, so is each group that wouldn't surely save by moving.
-type Motion = move | save | stay
+// Serves each customer from its nearest choice, with the hubs placed so that no move saves more
+// than the tolerance. A move puts a hub on a customer's point, swaps two hubs, or is a relay, in
+// which an undetermined hub takes the place of one that goes onto a customer's point. Another start
+// may still end with a lower total.
+//
+// Fails with :gap_too_wide if the gap isn't within the tolerance, or else with :move_left if
+// max_rounds ended the search before such a move. Without a start, the hubs are numbered by their
+// positions, as far as links and lists of choices allow.
+pub fn serve(problem: Problem, customers: [Customer], options: Options = Options {}) -> Service
+    fails Invalid | Unsolved {
+  claim (fails Invalid) == not can_be_served(problem, customers, options)
+  claim if fails Invalid(reason) {
+    is_true_reason(problem, options, reason) or demand.has_fault(problem, customers, reason)
+  }
 
-fn solve(problem: Problem, options: Options, motion: Motion) -> Placement fails Invalid | Unsolved {
-  claim (fails Invalid) == not is_sound(problem, options)
-  claim if fails Invalid(reason) { is_true_reason(problem, options, reason) }
-  claim if succeeds { has_anchored_positions(problem, result) }
-  claim if succeeds { has_true_totals(problem, result) and never_rises(result) }
+  claim if succeeds { is_true_service(problem, customers, result) }
+  claim if succeeds { begins_at_start(problem, customers, result.placement) }
+  claim if succeeds { is_numbered(problem, customers, result.placement) }
+  claim if succeeds {
+    result.placement.gap <= options.tolerance * result.placement.total
+  }
+
+  claim if succeeds {
+    not finds_move(problem, customers, result.placement.positions, options)
+  }
+
+  claim if succeeds {
+    identical(result, serve_best_effort(problem, customers, options))
+  }
+
+  claim if fails Unsolved.gap_too_wide {
+    found = serve_best_effort(problem, customers, options).placement
+    not found.gap <= options.tolerance * found.total
+  }
+
+  claim if fails Unsolved.move_left {
+    found = serve_best_effort(problem, customers, options).placement
+    options.max_rounds is not none and finds_move(problem, customers, found.positions, options)
+  }
+
+  ending = alternate(problem, customers, options)
+  placement = ending.service.placement
+  if not placement.gap <= options.tolerance * placement.total { fail Unsolved.gap_too_wide }
+  if ending.is_move_left { fail Unsolved.move_left }
+  take ending.service
+}
+
+// Does the same search as `serve`, but returns what it found. Customers are still at their nearest
+// choices, and the gap is still true.
+pub fn serve_best_effort(
+  problem: Problem,
+  customers: [Customer],
+  options: Options = Options {},
+) -> Service fails Invalid | Unsolved {
+  claim (fails Invalid) == not can_be_served(problem, customers, options)
+  claim if fails Invalid(reason) {
+    is_true_reason(problem, options, reason) or demand.has_fault(problem, customers, reason)
+  }
+
+  claim if succeeds { is_true_service(problem, customers, result) }
+  claim if succeeds { begins_at_start(problem, customers, result.placement) }
+  claim if succeeds { is_numbered(problem, customers, result.placement) }
   claim never fails Unsolved.gap_too_wide
   claim never fails Unsolved.move_left
-  claim before search(_, _, max_rounds) { max_rounds == options.max_rounds }
 
-  problems.check(problem)
-  if not 0.0 <= options.tolerance <= 1.0 { fail Invalid.tolerance }
-
-  is_anchored = groups.anchored_hubs(problem)
-  var positions = Vectors.zeros(problem.hub_count, problem.dimension())
-  var pulls = List.filled(problem.links.size, List.filled(problem.dimension(), 0.0))
-  var floors = List<F64>(), histories = List<List<F64>>()
-  all_groups = groups.split(problem, is_anchored)
-  spec parts = all_groups
-  spec var layouts = List<Vectors>()
-  for at, group in take all_groups {
-    invariant histories.size == at and layouts.size == at
-    invariant every done in 0..at { sums.is_history(histories[done], parts[done], layouts[done]) }
-    invariant every done in 0..at { positions.has_rows(parts[done].hubs, layouts[done]) }
-
-    descent = Descent.new(take group.network, take group.start)
-    if not descent.total().is_finite() { fail Unsolved.too_large }
-
-    unmoved = if motion is :move { none } else { some(copy descent) }
-
-    // Half the tolerance leaves room for rounding when the groups are added up.
-    found = search(descent, options.tolerance / 2.0, options.max_rounds)
-    is_saving = motion is :save
-      and unmoved is some(start)
-      and start.network.surely_falls(start.layout, found.descent.layout)
-    kept = if is_saving { found.descent } else { unmoved else found.descent }
-    positions.set_rows(group.hubs, kept.layout)
-    spec layouts = layouts + [kept.layout]
-    for index, source in group.sources {
-      weight = problem.links[source.link].weight
-      factor = if source.is_reversed { -weight } else { weight }
-      vectors.add_scaled(edit pulls[source.link], factor, found.strains.vectors.at(index))
-    }
-
-    floors.push(found.floor)
-    histories.push(kept.totals)
-  }
-
-  totals = side_by_side(histories)
-  if not totals[0].is_finite() { fail Unsolved.too_large }
-
-  // No group's total rises, and their exact sum is rounded once, which keeps its order.
-  for step in 1..totals.size {
-    if not totals[step] <= totals[step - 1] { panic("a sum rose though none of its parts did") }
-  }
-
-  total = totals[totals.size - 1]
-  found_positions = List.filled_by(problem.hub_count, hub => {
-    if is_anchored[hub] { some(copy positions.at(hub)) } else { none }
-  })
-
-  spec layout = found_positions.map(position => position else [])
-  proof sums.histories_add_up(problem, is_anchored, layout, parts, layouts, histories, totals)
-  gap = gap_between(total, math.exact_sum(floors))
-  Placement { positions: found_positions, pulls, total, gap, totals }
+  alternate(problem, customers, options).service
 }
 
 // Returns the problem of one hub with a link to each point, in order. Without weights, each is 1.
@@ -230,64 +235,4 @@ pub fn median(points: [List<F64>], weights: List<F64>? = none) -> List<F64>?
   // Rounding could leave a coordinate just out of range, where it's further from every point.
   for k in 0..position.size { position[k] = brought_in(position[k], points, weights, k) }
   position
-}
-
-// Returns the nearest number to x in the range of coordinate k of the points that have a weight.
-fn brought_in(x: F64, points: [List<F64>], weights: List<F64>?, k: Size) -> F64 {
-  claim is_within_range(result, points, weights, k)
-  claim if is_within_range(x, points, weights, k) { identical(result, x) }
-
-  var values = List<F64>()
-  for i, point in points {
-    invariant every done in 0..i {
-      if has_weight(weights, done) {
-        any value in values { identical(points[done].get(k), some(value)) }
-      }
-    }
-
-    if weights is some(given) and not given[i] > 0.0 { continue }
-    values.push(point[k])
-  }
-
-  if values.all(value => x < value) { return values.min() else panic("some point has a weight") }
-  if values.all(value => x > value) { return values.max() else panic("some point has a weight") }
-  x
-}
-
-// Among the points that have a weight, coordinate k is neither always above x nor always below it.
-spec fn is_within_range(x: F64, points: [List<F64>], weights: List<F64>?, k: Int) -> Bool {
-  (any i, point in points {
-    has_weight(weights, i) and point.get(k) is some(low) and not x < low
-  })
-    and any i, point in points {
-      has_weight(weights, i) and point.get(k) is some(high) and not x > high
-    }
-}
-
-spec fn has_weight(weights: List<F64>?, point: Int) -> Bool {
-  if weights is some(given) { given.get(point) is some(weight) and weight > 0.0 }
-}
-
-// Returns total - floor, rounded up. Rounding to the nearest could promise a higher floor.
-fn gap_between(total: F64, floor: F64) -> F64 {
-  // The floor or the gap is at least half of the total, so one of these subtractions is exact.
-  gap = total - floor
-  if total - gap > floor { gap.nextafter(total) } else { gap }
-}
-
-// Adds up the groups' totals step by step. A group that has finished stays at its last total.
-fn side_by_side(histories: [List<F64>]) -> List<F64> {
-  proved require every totals in histories { totals.size > 0 }
-  claim sums.sums_the_ends(result, histories)
-
-  var steps = 1
-  for done, totals in histories {
-    invariant steps >= 1 and every earlier in histories[..done] { earlier.size <= steps }
-
-    steps = max(steps, totals.size)
-  }
-
-  List.filled_by(steps, step => {
-    math.exact_sum(histories.map(totals => totals[min(step, totals.size - 1)]))
-  })
 }

@@ -8,83 +8,6 @@ import ./solver/numbering
 import ./solver/seeding
 import ./solver/sharing { Layout, Ties, links_of, share_out }
 
-pub data Service {
-  // What serves each customer. It's none only for one of weight 0 whose choices are all
-  // undetermined.
-  served_by: List<End?>,
-  // This is for the problem with a link added for each customer, in order after its own, from what
-  // serves it to its point. Another sharing of the customers may cost less than `total - gap`.
-  placement: Placement,
-}
-
-// Serves each customer from its nearest choice, with the hubs placed so that no move saves more
-// than the tolerance. A move puts a hub on a customer's point, swaps two hubs, or is a relay, in
-// which an undetermined hub takes the place of one that goes onto a customer's point. Another start
-// may still end with a lower total.
-//
-// Fails with :gap_too_wide if the gap isn't within the tolerance, or else with :move_left if
-// max_rounds ended the search before such a move. Without a start, the hubs are numbered by their
-// positions, as far as links and lists of choices allow.
-pub fn serve(problem: Problem, customers: [Customer], options: Options = Options {}) -> Service
-    fails Invalid | Unsolved {
-  claim (fails Invalid) == not can_be_served(problem, customers, options)
-  claim if fails Invalid(reason) {
-    is_true_reason(problem, options, reason) or demand.has_fault(problem, customers, reason)
-  }
-
-  claim if succeeds { is_true_service(problem, customers, result) }
-  claim if succeeds { begins_at_start(problem, customers, result.placement) }
-  claim if succeeds { is_numbered(problem, customers, result.placement) }
-  claim if succeeds {
-    result.placement.gap <= options.tolerance * result.placement.total
-  }
-
-  claim if succeeds {
-    not finds_move(problem, customers, result.placement.positions, options)
-  }
-
-  claim if succeeds {
-    identical(result, serve_best_effort(problem, customers, options))
-  }
-
-  claim if fails Unsolved.gap_too_wide {
-    found = serve_best_effort(problem, customers, options).placement
-    not found.gap <= options.tolerance * found.total
-  }
-
-  claim if fails Unsolved.move_left {
-    found = serve_best_effort(problem, customers, options).placement
-    options.max_rounds is not none and finds_move(problem, customers, found.positions, options)
-  }
-
-  ending = alternate(problem, customers, options)
-  placement = ending.service.placement
-  if not placement.gap <= options.tolerance * placement.total { fail Unsolved.gap_too_wide }
-  if ending.is_move_left { fail Unsolved.move_left }
-  take ending.service
-}
-
-// Does the same search as `serve`, but returns what it found. Customers are still at their nearest
-// choices, and the gap is still true.
-pub fn serve_best_effort(
-  problem: Problem,
-  customers: [Customer],
-  options: Options = Options {},
-) -> Service fails Invalid | Unsolved {
-  claim (fails Invalid) == not can_be_served(problem, customers, options)
-  claim if fails Invalid(reason) {
-    is_true_reason(problem, options, reason) or demand.has_fault(problem, customers, reason)
-  }
-
-  claim if succeeds { is_true_service(problem, customers, result) }
-  claim if succeeds { begins_at_start(problem, customers, result.placement) }
-  claim if succeeds { is_numbered(problem, customers, result.placement) }
-  claim never fails Unsolved.gap_too_wide
-  claim never fails Unsolved.move_left
-
-  alternate(problem, customers, options).service
-}
-
 // Hubs can take hundreds of rounds to creep to where one move would put them, so the search doesn't
 // always wait for them to settle. Looking for a move takes about as long as this many rounds.
 const rounds_between_looks = 5
@@ -209,7 +132,7 @@ fn alternate(problem: Problem, customers: [Customer], options: Options) -> Endin
           spec first = (totals + placement.totals)[0]
           prove is_first_total(first, problem, customers)
           prove is_linked(linked, problem, customers, served_by)
-          placement.totals = falling(totals + placement.totals, problem.hub_count)
+          placement.totals = history.falling(totals + placement.totals, problem.hub_count)
           service = Service { served_by, placement }
           proof ends_truly(problem, customers, linked, service, first)
           return Ending { service, is_move_left: moved is not none }
@@ -347,36 +270,4 @@ type Visits { least: F64 = F64.infinity(), sharings: Set<List<End>> = Set() }
 fn Visits.add(edit self, linked: Problem, total: F64) -> Bool {
   if total < @least { self = Visits { least: total } }
   @sharings.add(linked.links.map(link => link.from))
-}
-
-// Each group's total is rounded by itself, so a customer that changes groups and saves next to
-// nothing can raise their sum in its last digits. This leaves such steps out. If the whole search
-// saved no more than that, the first total is rounded up to the last.
-fn falling(totals: [F64], hub_count: Size) -> List<F64> {
-  spec end = totals[totals.size - 1]
-  claim result.size > 0 and identical(result[result.size - 1], end) and end <= result[0]
-  claim every step in 1..result.size { result[step] <= result[step - 1] }
-  claim identical(result[0], totals[0])
-    or (identical(result[0], end) and end <= most_by_rounding(totals[0], hub_count))
-
-  (first, last) = (totals[0], totals[totals.size - 1])
-  var kept: List<F64> = [if last <= first { first } else { last }]
-  if not last <= most_by_rounding(first, hub_count) { panic("the search raised the total") }
-  for step in 1..totals.size {
-    invariant kept.size > 0 and last <= kept[kept.size - 1]
-    invariant if step == totals.size { identical(kept[kept.size - 1], last) }
-
-    total = totals[step]
-    if not total <= most_by_rounding(totals[step - 1], hub_count) {
-      panic("a step raised the total")
-    }
-
-    if last <= total <= kept[kept.size - 1] { kept.push(total) }
-  }
-
-  kept
-}
-
-fn most_by_rounding(total: F64, hub_count: Size) -> F64 {
-  total * (1.0 + 1e-14) + 1e-323 * F64(hub_count + 1)
 }

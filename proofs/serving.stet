@@ -47,7 +47,7 @@ proof fn ends_truly(
   require is_first_total(first, problem, customers)
   require identical(placement.totals[0], first)
     or (identical(placement.totals[0], placement.total)
-      and placement.total <= most_by_rounding(first, problem.hub_count))
+      and placement.total <= history.most_by_rounding(first, problem.hub_count))
 
   claim is_true_service(problem, customers, service)
     and begins_at_start(problem, customers, placement)
