@@ -106,7 +106,8 @@ pub fn place_best_effort(problem: Problem, options: Options = Options {}) -> Pla
   claim never fails Unsolved.move_left
   claim before search(_, _, max_rounds) { max_rounds == options.max_rounds }
 
-  solve(problem, options, :move)
+  check(problem, options)
+  solve(problem, options, _ => true)
 }
 
 // Serves each customer from its nearest choice, with the hubs placed so that no move saves more

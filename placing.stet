@@ -3,28 +3,30 @@
 part of hubs
 
 import math
-import ./solver/descent { Descent }
 import ./solver/groups
 import ./solver/history
+import ./solver/outcome { Outcome }
 import ./solver/search { search }
 import ./solver/totals as sums
 import ./solver/vectors { Vectors }
 
-// With :stay, the search only supplies the pulls and the gap, and the hubs are left at their start.
-// With :save, so is each group that wouldn't surely save by moving.
-type Motion = move | save | stay
+fn check(problem: Problem, options: Options) fails Invalid {
+  claim succeeds == is_sound(problem, options)
+  claim if fails reason { is_true_reason(problem, options, reason) }
 
-fn solve(problem: Problem, options: Options, motion: Motion) -> Placement fails Invalid | Unsolved {
-  claim (fails Invalid) == not is_sound(problem, options)
-  claim if fails Invalid(reason) { is_true_reason(problem, options, reason) }
+  problems.check(problem)
+  if not 0.0 <= options.tolerance <= 1.0 { fail Invalid.tolerance }
+}
+
+// Searches for each group's best layout. A group whose outcome isn't wanted stays at its start.
+fn solve(problem: Problem, options: Options, is_wanted: pure fn(Outcome) -> Bool) -> Placement
+    fails Unsolved {
+  proved require problems.makes_sense(problem)
   claim if succeeds { has_anchored_positions(problem, result) }
   claim if succeeds { has_true_totals(problem, result) and never_rises(result) }
   claim never fails Unsolved.gap_too_wide
   claim never fails Unsolved.move_left
   claim before search(_, _, max_rounds) { max_rounds == options.max_rounds }
-
-  problems.check(problem)
-  if not 0.0 <= options.tolerance <= 1.0 { fail Invalid.tolerance }
 
   is_anchored = groups.anchored_hubs(problem)
   var positions = Vectors.zeros(problem.hub_count, problem.dimension())
@@ -38,27 +40,16 @@ fn solve(problem: Problem, options: Options, motion: Motion) -> Placement fails 
     invariant every done in 0..at { sums.is_history(histories[done], parts[done], layouts[done]) }
     invariant every done in 0..at { positions.has_rows(parts[done].hubs, layouts[done]) }
 
-    descent = Descent.new(take group.network, take group.start)
-    if not descent.total().is_finite() { fail Unsolved.too_large }
-
-    unmoved = if motion is :move { none } else { some(copy descent) }
-
     // Half the tolerance leaves room for rounding when the groups are added up.
-    found = search(descent, options.tolerance / 2.0, options.max_rounds)
-    is_saving = motion is :save
-      and unmoved is some(start)
-      and start.network.surely_falls(start.layout, found.descent.layout)
-    kept = if is_saving { found.descent } else { unmoved else found.descent }
-    positions.set_rows(group.hubs, kept.layout)
-    spec layouts = layouts + [kept.layout]
-    for index, source in group.sources {
-      weight = problem.links[source.link].weight
-      factor = if source.is_reversed { -weight } else { weight }
-      vectors.add_scaled(edit pulls[source.link], factor, found.strains.vectors.at(index))
-    }
+    var outcome =
+      Outcome.of(group, options.tolerance / 2.0, options.max_rounds) else fail Unsolved.too_large
+    if not is_wanted(outcome) { outcome.take_back() }
 
-    floors.push(found.floor)
-    histories.push(kept.totals)
+    positions.set_rows(outcome.group.hubs, outcome.layout)
+    spec layouts = layouts + [outcome.layout]
+    add_pulls(edit pulls, problem, outcome)
+    floors.push(outcome.floor)
+    histories.push(outcome.totals)
   }
 
   totals = history.side_by_side(histories)
@@ -78,6 +69,14 @@ fn solve(problem: Problem, options: Options, motion: Motion) -> Placement fails 
   proof sums.histories_add_up(problem, is_anchored, layout, parts, layouts, histories, totals)
   gap = gap_between(total, math.exact_sum(floors))
   Placement { positions: found_positions, pulls, total, gap, totals }
+}
+
+fn add_pulls(edit pulls: List<List<F64>>, problem: Problem, outcome: Outcome) {
+  for index, source in outcome.group.sources {
+    weight = problem.links[source.link].weight
+    factor = if source.is_reversed { -weight } else { weight }
+    vectors.add_scaled(edit pulls[source.link], factor, outcome.strains.at(index))
+  }
 }
 
 // Returns total - floor, rounded up. Rounding to the nearest could promise a higher floor.

@@ -42,8 +42,7 @@ fn alternate(problem: Problem, customers: [Customer], options: Options) -> Endin
     starting_at.calls.size <= if problem.start is none { max(limit, 1) } else { limit }
   }
 
-  problems.check(problem)
-  if not 0.0 <= options.tolerance <= 1.0 { fail Invalid.tolerance }
+  check(problem, options)
   demand.check(problem, customers)
 
   first_layout: Layout = match problem.start {
@@ -232,10 +231,13 @@ fn renumber(
   change
 }
 
+// With :stay, the search only supplies the pulls and the gap, and the hubs are left at their start.
+// With :save, so is each group that wouldn't surely save by moving.
+type Motion = move | save | stay
+
 fn placed(linked: Problem, options: Options, motion: Motion) -> Placement fails Unsolved {
-  solve(linked, options, motion) catch Invalid(_) {
-    panic("the problem and its customers were checked")
-  }
+  problems.recheck(linked)
+  solve(linked, options, outcome => motion is :move or (motion is :save and outcome.surely_saves()))
 }
 
 fn with_customers(problem: Problem, customers: [Customer], layout: Layout, ties: Ties) -> Problem {
