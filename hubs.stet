@@ -5,7 +5,7 @@
 
 pub module
 
-part placing, serving, claims, proofs/serving
+part placing, serving, circles, claims, proofs/serving
 
 import ./solver/demand
 import ./solver/problem as problems

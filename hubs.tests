@@ -172,9 +172,9 @@ test "hubs leave a point together where neither would alone" {
 }
 
 test "a sharing is a repeat only if the total hasn't fallen since" {
-  var visits = Visits {}, other = square()
+  var sharings = Sharings {}, other = square()
   other.links[0].from = :hub(1)
-  expect visits.add(square(), 5.0) and visits.add(other, 5.0)
-  expect not visits.add(square(), each(5.0, 5.1))
-  expect visits.add(square(), 4.9)
+  expect sharings.add(square(), 5.0) and sharings.add(other, 5.0)
+  expect not sharings.add(square(), each(5.0, 5.1))
+  expect sharings.add(square(), 4.9)
 }

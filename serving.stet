@@ -1,16 +1,29 @@
-// Places the hubs and shares out the customers together, by doing each in turn.
+// Places the hubs and shares out the customers together, by doing each in turn. circles.stet says
+// why that ends.
 
 part of hubs
 
 import ./solver/matching
-import ./solver/moves
+import ./solver/moves { Effort }
 import ./solver/numbering
 import ./solver/seeding
-import ./solver/sharing { Layout, Ties, links_of, share_out }
+import ./solver/sharing { Layout, Ties, links_at, links_of, share_out }
 
-// Hubs can take hundreds of rounds to creep to where one move would put them, so the search doesn't
-// always wait for them to settle. Looking for a move takes about as long as this many rounds.
-const rounds_between_looks = 5
+// What the caller asked for.
+type Job { problem: read Problem, customers: [Customer], options: Options }
+
+// One placing of the hubs, and the customers' nearest choices after it.
+data Turn {
+  // The problem that was placed, which has a link for each customer.
+  linked: Problem,
+  placement: Placement,
+  served_by: List<End?>,
+  // Whether the hubs were held where they were, though these links may have a better layout.
+  is_held: Bool,
+}
+
+// What follows a turn. The last two end the search.
+type Step = place_again | move(Layout) | done | move_left
 
 data Ending { service: Service, is_move_left: Bool }
 
@@ -39,26 +52,18 @@ fn alternate(problem: Problem, customers: [Customer], options: Options) -> Endin
   claim if problem.start is not none { numbering.new_order never called }
   claim before solve(_, given, _) { identical(given, options) }
   claim if options.max_rounds is some(limit) {
-    starting_at.calls.size <= if problem.start is none { max(limit, 1) } else { limit }
+    Job.share_again.calls.size <= if problem.start is none { max(limit, 1) } else { limit }
   }
 
   check(problem, options)
   demand.check(problem, customers)
 
-  first_layout: Layout = match problem.start {
-    some(start) => start.map(position => some(position))
-    none => seeding.spread(problem, customers)
-  }
-
-  spec first_served_by = share_out(problem, customers, first_layout)
-  var linked = with_customers(problem, customers, first_layout, :rounded)
+  job = Job { problem, customers, options }
+  var linked = job.first_linked(), circles = Circles {}, totals = List<F64>(), resharings = 0
   spec first_linked = linked
-  var totals = List<F64>(), resharings = 0
-  var visits = Visits {}, upsets = Visits {}, departures = Visits {}
-  var ties: Ties = :rounded, motion: Motion = :move
   loop {
     invariant extends(linked, problem, customers.size)
-    invariant starting_at.calls.size == resharings and (resharings == 0) == totals.is_empty()
+    invariant Job.share_again.calls.size == resharings and (resharings == 0) == totals.is_empty()
     invariant if options.max_rounds is some(limit) {
       resharings <= if problem.start is none { max(limit, 1) } else { limit }
     }
@@ -71,103 +76,135 @@ fn alternate(problem: Problem, customers: [Customer], options: Options) -> Endin
 
     invariant if resharings > 0 { is_first_total(totals[0], problem, customers) }
 
-    var placement = placed(linked, options, motion)
-    var served_by = share_out(problem, customers, placement.positions, ties)
     is_at_limit = options.max_rounds is some(limit) and resharings >= limit
-    is_repeat = ties is :rounded and not visits.add(linked, placement.total)
-
-    // If the customers can't follow the hubs any more, the hubs stay where they're the nearest.
-    // Without a start, the first sharing is only a guess, and there's nowhere for them to stay.
-    is_final = (is_at_limit or is_repeat) and linked.start is not none
-    has_stayed = is_final and not has_links(linked, links_of(customers, served_by))
-    if has_stayed {
-      placement = placed(linked, options, :stay)
-      served_by = share_out(problem, customers, placement.positions, ties)
+    var turn = job.place_and_share(linked, is_at_limit, edit circles)
+    prove if resharings == 0 { is_first_total(turn.placement.totals[0], problem, customers) } by {
+      starts_truly(problem, customers, first_linked, turn.placement)
     }
 
-    prove if resharings == 0 { is_first_total(placement.totals[0], problem, customers) } by {
-      starts_truly(problem, customers, linked, first_served_by, placement)
+    step: Step = if not job.is_settled(turn) {
+      is_time_to_look = (resharings + 1) % rounds_between_looks == 0
+      if is_time_to_look { job.put_or_swap(turn, :quick) } else { :place_again }
+    } else if not is_at_limit and job.put_or_swap(turn, :thorough) is :move(moved) {
+      :move(moved)
+    } else {
+      job.try_to_finish(edit turn, is_at_limit, edit circles)
     }
 
-    var moved: Layout? = none
-    if has_links(linked, links_of(customers, served_by)) {
-      if not is_at_limit {
-        moved = moves.by_put_or_swap(problem, customers, placement.positions, options.tolerance)
+    totals += turn.placement.totals
+    layout = match step {
+      :place_again => turn.placement.positions
+      :move(moved) => {
+        circles.note_move(turn)
+        moved
       }
-
-      if moved is none {
-        change = renumber(problem, customers, options, ties, edit linked, edit placement)
-        if change is not :nothing {
-          served_by = share_out(problem, customers, placement.positions, ties)
-          if not has_links(linked, links_of(customers, served_by)) {
-            panic("the customers were shared out for the new numbers")
-          }
-        }
-
-        // New links need a new placing. If that only leads back to them, it has nothing to save.
-        is_upset = change is :links and (ties is :exact or upsets.add(linked, placement.total))
-
-        // A relay comes last, since the new numbers or links may leave no need for it.
-        moved = if is_upset and not is_at_limit {
-          moves.by_put_or_swap(problem, customers, placement.positions, options.tolerance)
-        } else if is_at_limit or change is not :nothing {
-          moves.improved(problem, customers, placement.positions, options.tolerance)
-        } else {
-          moves.by_relay(problem, customers, placement.positions, options.tolerance)
-        }
-
-        var is_done = moved is none and not is_upset
-
-        // Breaking off a circle can strand a hub. With exact ties and only sure savings, each step
-        // that moves a hub lowers the true total, so the search can go on and never comes round.
-        if is_done
-            and not is_at_limit
-            and (has_stayed or change is :links)
-            and is_stranded(linked, placement, options) {
-          (ties, motion, is_done) = (:exact, :save, false)
-        }
-
-        if is_at_limit or is_done {
-          spec first = (totals + placement.totals)[0]
-          prove is_first_total(first, problem, customers)
-          prove is_linked(linked, problem, customers, served_by)
-          placement.totals = history.falling(totals + placement.totals, problem.hub_count)
-          service = Service { served_by, placement }
-          proof ends_truly(problem, customers, linked, service, first)
-          return Ending { service, is_move_left: moved is not none }
-        }
+      :done | :move_left => return Ending {
+        service: job.service_of(turn, totals),
+        is_move_left: step is :move_left,
       }
-    } else if is_final {
-      panic("the customers were shared out for the layout that the hubs stayed in")
-    } else if (resharings + 1) % rounds_between_looks == 0 {
-      moved =
-        moves.by_put_or_swap(problem, customers, placement.positions, options.tolerance, :quick)
     }
 
-    if moved is not none {
-      // The move was priced with rounded ties, which may decide whether a chain is left empty.
-      ties = :rounded
-
-      // A placing can't see a rise that's too small for an F64, and so may keep undoing a move.
-      if not departures.add(linked, placement.total) { motion = :save }
-    }
-
-    totals += placement.totals
-    linked = starting_at(problem, customers, moved else placement.positions, ties)
+    linked = job.share_again(layout, circles.ties)
     resharings += 1
   }
 }
 
-// Says whether a lone hub that has stayed at its start would surely save by being placed again.
-fn is_stranded(linked: Problem, placement: Placement, options: Options) -> Bool fails Unsolved {
-  var positions = placed(linked, options, :save).positions
-  for link in linked.links {
-    if not link.is_idle() and link.from is :hub(a) and link.to is :hub(b) {
-      for hub in [a, b] { positions[hub] = placement.positions[hub] }
-    }
+// Hubs can take hundreds of rounds to creep to where one move would put them, so the search doesn't
+// always wait for them to settle. Looking for a move takes about as long as this many rounds.
+const rounds_between_looks = 5
+
+// Places the hubs for the customers that they have, and then finds each customer's nearest choice.
+fn Job.place_and_share(self, take linked: Problem, is_at_limit: Bool, edit circles: Circles) -> Turn
+    fails Unsolved {
+  proved require extends(linked, @problem, @customers.size)
+  claim if succeeds {
+    identical(result.linked, old linked) and @is_true_turn(result)
   }
 
-  positions != placement.positions
+  claim if succeeds {
+    has_anchored_positions(result.linked, result.placement)
+      and has_true_totals(result.linked, result.placement)
+  }
+
+  claim if succeeds and is_at_limit and (old linked).start is not none { @is_settled(result) }
+  claim if fails { fails Unsolved.too_large }
+
+  problems.recheck(linked)
+  placement = solve(linked, @options, outcome => circles.allows(outcome))
+  served_by = share_out(@problem, @customers, placement.positions, circles.ties)
+  var turn = Turn { linked, placement, served_by, is_held: false }
+  is_repeat = circles.repeats_placing(turn)
+
+  // If the customers can't follow the hubs any more, the hubs stay where they're the nearest.
+  // Without a start, the first sharing is only a guess, and there's nowhere for them to stay.
+  if (is_at_limit or is_repeat) and turn.linked.start is not none and not @is_settled(turn) {
+    turn.placement = held(turn.linked, @options)
+    turn.is_held = true
+    @settle(edit turn, circles.ties)
+  }
+
+  turn
+}
+
+// Says whether each customer's nearest choice is what the hubs were placed for.
+fn Job.is_settled(self, turn: Turn) -> Bool {
+  turn.linked.links.last_items(@customers.size) == links_of(@customers, turn.served_by)
+}
+
+fn Job.put_or_swap(self, turn: Turn, effort: Effort) -> Step {
+  layout = turn.placement.positions
+  moved = moves.by_put_or_swap(@problem, @customers, layout, @options.tolerance, effort)
+    else return :place_again
+  :move(moved)
+}
+
+// Numbers the hubs of a settled turn, and stops unless that leaves more to do.
+fn Job.try_to_finish(self, edit turn: Turn, is_at_limit: Bool, edit circles: Circles) -> Step
+    fails Unsolved {
+  proved require @is_true_turn(turn) and @is_settled(turn)
+
+  // The search has looked for a put or a swap, unless it's at its limit.
+  proved require is_at_limit or @put_or_swap(turn, :thorough) is :place_again
+  claim if succeeds { @is_true_turn(turn) and @is_settled(turn) }
+  claim if succeeds { is_numbered(@problem, @customers, turn.placement) }
+  claim if succeeds {
+    identical(turn.placement.totals[0], (old turn).placement.totals[0])
+  }
+
+  claim if succeeds and result is :done | :move_left {
+    (result is :move_left) == finds_move(@problem, @customers, turn.placement.positions, @options)
+  }
+
+  claim if succeeds {
+    if is_at_limit { result is :done | :move_left } else { result is not :move_left }
+  }
+
+  claim if fails { fails Unsolved.too_large }
+  claim if @problem.start is not none { numbering.new_order never called }
+
+  change = @renumber(edit turn, circles.ties)
+  layout = turn.placement.positions
+  if is_at_limit {
+    is_move_left = moves.improved(@problem, @customers, layout, @options.tolerance) is not none
+    return if is_move_left { :move_left } else { :done }
+  }
+
+  // New links need a new placing. Relays can wait, since that may leave no need for one.
+  if change is :links and not circles.repeats_numbering(turn) {
+    return @put_or_swap(turn, :thorough)
+  }
+
+  // New numbers may open any move. Under the same ones, only relays haven't been tried.
+  found = if change is :nothing {
+    moves.by_relay(@problem, @customers, layout, @options.tolerance)
+  } else {
+    moves.improved(@problem, @customers, layout, @options.tolerance)
+  }
+
+  if found is some(moved) { return :move(moved) }
+  if not (turn.is_held and has_misplaced_lone_hub(turn, @options)) { return :done }
+  circles.go_on_exactly()
+  :place_again
 }
 
 // What numbering the hubs has changed. The links change if a customer that's equally near two hubs
@@ -175,101 +212,116 @@ fn is_stranded(linked: Problem, placement: Placement, options: Options) -> Bool 
 type Change = nothing | numbers | links
 
 // Numbers the hubs by position, if there are customers and no start. No hub moves.
-fn renumber(
-  problem: Problem,
-  customers: [Customer],
-  options: Options,
-  ties: Ties,
-  edit linked: Problem,
-  edit placement: Placement,
-) -> Change fails Unsolved {
-  proved require extends(linked, problem, customers.size) and is_placement_of(linked, placement)
+fn Job.renumber(self, edit turn: Turn, ties: Ties) -> Change fails Unsolved {
+  proved require @is_true_turn(turn) and @is_settled(turn)
+  claim if succeeds { @is_true_turn(turn) and @is_settled(turn) }
+  claim if succeeds { is_numbered(@problem, @customers, turn.placement) }
+  claim if @problem.start is not none {
+    succeeds and result is :nothing and numbering.new_order never called
+  }
+
   claim if succeeds {
-    extends(linked, problem, customers.size) and is_placement_of(linked, placement)
+    identical(turn.placement.totals[0], (old turn).placement.totals[0])
   }
 
-  claim if succeeds { is_numbered(problem, customers, placement) }
-  claim if problem.start is not none { succeeds and result is :nothing }
-  claim if succeeds { identical(placement.totals[0], (old placement).totals[0]) }
-  claim if succeeds and result is :nothing {
-    identical(linked, old linked) and identical(placement, old placement)
-  }
-
+  claim if succeeds and result is :nothing { identical(turn, old turn) }
   claim never fails Unsolved.gap_too_wide
   claim never fails Unsolved.move_left
 
-  if problem.start is not none or customers.is_empty() { return :nothing }
+  if @problem.start is not none or @customers.is_empty() { return :nothing }
 
   // This only goes round again if a hub has lost its last customer, and so has to come last.
   var change: Change = :nothing
-  while numbering.new_order(problem, customers, placement.positions, ties) is some(order) {
-    invariant extends(linked, problem, customers.size) and is_placement_of(linked, placement)
-    invariant identical(placement.totals[0], (old placement).totals[0])
+  while numbering.new_order(@problem, @customers, turn.placement.positions, ties) is some(order) {
+    invariant extends(turn.linked, @problem, @customers.size)
+    invariant is_placement_of(turn.linked, turn.placement)
+    invariant identical(turn.placement.totals[0], (old turn).placement.totals[0])
+    invariant if change is :nothing { identical(turn, old turn) }
 
-    positions = order.map(hub => placement.positions[hub])
-    before = replace(edit linked, linked_at(problem, customers, positions, ties))
-    problems.recheck(linked)
-    if matching.sources_of(linked, before, order) is some(sources) {
+    positions = order.map(hub => turn.placement.positions[hub])
+    before = replace(edit turn.linked, @linked_from(positions, ties))
+    problems.recheck(turn.linked)
+    if matching.sources_of(turn.linked, before, order) is some(sources) {
       pulls = sources.map(source => {
         // Unlike -x, this leaves a 0 without a sign.
-        placement.pulls[source.link].map(x => if source.is_reversed { 0.0 - x } else { x })
+        turn.placement.pulls[source.link].map(x => if source.is_reversed { 0.0 - x } else { x })
       })
 
-      spec renaming = matching.Renaming { before, after: linked, order, sources }
+      spec renaming = matching.Renaming { before, after: turn.linked, order, sources }
       proof matching.placement_carries_over(
-        renaming, placement.total, placement.positions, positions,
+        renaming, turn.placement.total, turn.placement.positions, positions,
       )
-      placement = Placement { ..placement, positions, pulls }
+      turn.placement = Placement { ..turn.placement, positions, pulls }
       if change is :nothing { change = :numbers }
     } else {
-      stayed = placed(linked, options, :stay)
-      placement = Placement { ..stayed, totals: placement.totals + stayed.totals }
+      stayed = held(turn.linked, @options)
+      turn.placement = Placement { ..stayed, totals: turn.placement.totals + stayed.totals }
+      turn.is_held = true
       change = :links
     }
   }
 
+  if change is not :nothing { @settle(edit turn, ties) }
   change
 }
 
-// With :stay, the search only supplies the pulls and the gap, and the hubs are left at their start.
-// With :save, so is each group that wouldn't surely save by moving.
-type Motion = move | save | stay
+// Leaves the hubs at their start. The search only supplies the pulls and the gap.
+fn held(linked: Problem, options: Options) -> Placement fails Unsolved {
+  proved require problems.makes_sense(linked)
 
-fn placed(linked: Problem, options: Options, motion: Motion) -> Placement fails Unsolved {
-  problems.recheck(linked)
-  solve(linked, options, outcome => motion is :move or (motion is :save and outcome.surely_saves()))
+  solve(linked, options, _ => false)
 }
 
-fn with_customers(problem: Problem, customers: [Customer], layout: Layout, ties: Ties) -> Problem {
-  links = sharing.links_at(problem, customers, layout, ties)
-    else panic("every customer has a choice with a position")
-  Problem { ..problem, links }
+// Finds the nearest choices when the hubs are still in the layout that the turn's links were made
+// for.
+fn Job.settle(self, edit turn: Turn, ties: Ties) {
+  turn.served_by = share_out(@problem, @customers, turn.placement.positions, ties)
+  if not @is_settled(turn) { panic("the customers were shared out for this layout") }
 }
 
-fn has_links(linked: Problem, added: [Link]) -> Bool {
-  linked.links.last_items(added.size) == added
+// `totals` has those of every turn so far.
+fn Job.service_of(self, turn: Turn, totals: [F64]) -> Service {
+  proved require @is_true_turn(turn) and @is_settled(turn)
+  proved require totals.size > 0 and is_first_total(totals[0], @problem, @customers)
+  proved require identical(totals.last(), some(turn.placement.total))
+  claim is_true_service(@problem, @customers, result)
+  claim begins_at_start(@problem, @customers, result.placement)
+  claim identical(result.placement.positions, turn.placement.positions)
+
+  placement = Placement { ..turn.placement, totals: history.falling(totals, @problem.hub_count) }
+  service = Service { served_by: turn.served_by, placement }
+  prove is_linked(turn.linked, @problem, @customers, turn.served_by)
+  proof ends_truly(@problem, @customers, turn.linked, service, totals[0])
+  service
+}
+
+// Shares the customers out for the caller's start, or else for a guess.
+fn Job.first_linked(self) -> Problem {
+  claim extends(result, @problem, @customers.size)
+    and is_first_sharing(result, @problem, @customers)
+
+  layout: Layout = match @problem.start {
+    some(start) => start.map(position => some(position))
+    none => seeding.spread(@problem, @customers)
+  }
+
+  @with_customers(layout, :rounded)
 }
 
 // Shares the customers out again, for another placing. `max_rounds` caps these calls.
-fn starting_at(problem: Problem, customers: [Customer], layout: Layout, ties: Ties) -> Problem {
-  linked_at(problem, customers, layout, ties)
-}
+fn Job.share_again(self, layout: Layout, ties: Ties) -> Problem { @linked_from(layout, ties) }
 
 // Returns the problem of placing the hubs from `layout`, with each customer at its nearest choice.
-fn linked_at(problem: Problem, customers: [Customer], layout: Layout, ties: Ties) -> Problem {
-  var linked = with_customers(problem, customers, layout, ties)
+fn Job.linked_from(self, layout: Layout, ties: Ties) -> Problem {
+  var linked = @with_customers(layout, ties)
 
   // A hub with no position serves nobody, so it stays undetermined and its start isn't used.
-  linked.start = layout.map(position => position else List.filled(problem.dimension(), 0.0))
+  linked.start = layout.map(position => position else List.filled(@problem.dimension(), 0.0))
   linked
 }
 
-// The sharings that the search has had since its total last fell. Rounding could send it round the
-// same ones for ever.
-type Visits { least: F64 = F64.infinity(), sharings: Set<List<End>> = Set() }
-
-// Returns false if the problem's sharing was there already.
-fn Visits.add(edit self, linked: Problem, total: F64) -> Bool {
-  if total < @least { self = Visits { least: total } }
-  @sharings.add(linked.links.map(link => link.from))
+fn Job.with_customers(self, layout: Layout, ties: Ties) -> Problem {
+  links = links_at(@problem, @customers, layout, ties)
+    else panic("each customer that has a weight has a choice with a position")
+  Problem { ..@problem, links }
 }

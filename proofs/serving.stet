@@ -9,25 +9,36 @@ spec fn is_placement_of(linked: Problem, placement: Placement) -> Bool {
     and identical(placement.totals.last(), some(placement.total))
 }
 
+// The placement is true to the turn's links, and `served_by` has the nearest choices.
+spec fn Job.is_true_turn(self, turn: Turn) -> Bool {
+  extends(turn.linked, @problem, @customers.size)
+    and is_placement_of(turn.linked, turn.placement)
+    and is_fair(@problem, @customers, turn.served_by, turn.placement.positions)
+}
+
+// `linked` has the caller's start, if there is one, with each customer at its nearest choice there.
+spec fn is_first_sharing(linked: Problem, problem: Problem, customers: [Customer]) -> Bool {
+  identical(linked.start, problem.start)
+    and if problem.start is some(start) {
+      any served_by: List<End?> {
+        sharing.are_nearest(
+          served_by,
+          problem,
+          customers,
+          start.map(position => some(position)),
+          :rounded,
+        ) and is_linked(linked, problem, customers, served_by)
+      }
+    }
+}
+
 proof fn starts_truly(
   problem: Problem,
   customers: [Customer],
   linked: Problem,
-  served_by: List<End?>,
   placement: Placement,
 ) {
-  require if problem.start is some(start) {
-    sharing.are_nearest(
-      served_by,
-      problem,
-      customers,
-      start.map(position => some(position)),
-      :rounded,
-    )
-  }
-
-  require is_linked(linked, problem, customers, served_by)
-    and identical(linked.start, problem.start)
+  require is_first_sharing(linked, problem, customers)
   require has_anchored_positions(linked, placement) and has_true_totals(linked, placement)
   claim is_first_total(placement.totals[0], problem, customers)
 }
@@ -41,7 +52,7 @@ proof fn ends_truly(
 ) {
   spec placement = service.placement
 
-  require is_fair(problem, customers, service)
+  require is_fair(problem, customers, service.served_by, placement.positions)
   require is_linked(linked, problem, customers, service.served_by)
   require is_placement_of(linked, placement) and never_rises(placement)
   require is_first_total(first, problem, customers)
