@@ -54,24 +54,18 @@ spec fn is_true_service(problem: Problem, customers: [Customer], service: Servic
   placement = service.placement
   is_anchored = placement.positions.map(position => position is not none)
   layout = placement.positions.map(position => position else [])
-  is_fair(problem, customers, service.served_by, placement.positions)
-    and never_rises(placement)
-    and any linked: Problem {
-      is_linked(linked, problem, customers, service.served_by)
-        and groups.marks_chains(linked, is_anchored)
-        and sums.is_total(placement.total, linked, is_anchored, layout)
-    }
+  is_fair(problem, customers, service) and never_rises(placement) and any linked: Problem {
+    is_linked(linked, problem, customers, service.served_by)
+      and groups.marks_chains(linked, is_anchored)
+      and sums.is_total(placement.total, linked, is_anchored, layout)
+  }
 }
 
 // Rounded distances say which choice is the nearest, or else exact ones settle their ties.
-spec fn is_fair(
-  problem: Problem,
-  customers: [Customer],
-  served_by: [End?],
-  layout: Layout,
-) -> Bool {
-  sharing.are_nearest(served_by, problem, customers, layout, :rounded)
-    or sharing.are_nearest(served_by, problem, customers, layout, :exact)
+spec fn is_fair(problem: Problem, customers: [Customer], service: Service) -> Bool {
+  layout = service.placement.positions
+  sharing.are_nearest(service.served_by, problem, customers, layout, :rounded)
+    or sharing.are_nearest(service.served_by, problem, customers, layout, :exact)
 }
 
 spec fn is_numbered(problem: Problem, customers: [Customer], placement: Placement) -> Bool {

@@ -18,6 +18,7 @@ data Turn {
   linked: Problem,
   placement: Placement,
   served_by: List<End?>,
+  ties: Ties,
   // Whether the hubs were held where they were, though these links may have a better layout.
   is_held: Bool,
 }
@@ -128,11 +129,12 @@ fn Job.place_and_share(self, take linked: Problem, is_at_limit: Bool, edit circl
 
   claim if succeeds and is_at_limit and (old linked).start is not none { @is_settled(result) }
   claim if fails { fails Unsolved.too_large }
+  claim before solve(_, given, _) { identical(given, @options) }
 
   problems.recheck(linked)
   placement = solve(linked, @options, outcome => circles.allows(outcome))
   served_by = share_out(@problem, @customers, placement.positions, circles.ties)
-  var turn = Turn { linked, placement, served_by, is_held: false }
+  var turn = Turn { linked, placement, served_by, ties: circles.ties, is_held: false }
   is_repeat = circles.repeats_placing(turn)
 
   // If the customers can't follow the hubs any more, the hubs stay where they're the nearest.
@@ -140,7 +142,7 @@ fn Job.place_and_share(self, take linked: Problem, is_at_limit: Bool, edit circl
   if (is_at_limit or is_repeat) and turn.linked.start is not none and not @is_settled(turn) {
     turn.placement = held(turn.linked, @options)
     turn.is_held = true
-    @settle(edit turn, circles.ties)
+    @settle(edit turn)
   }
 
   turn
@@ -180,9 +182,10 @@ fn Job.try_to_finish(self, edit turn: Turn, is_at_limit: Bool, edit circles: Cir
   }
 
   claim if fails { fails Unsolved.too_large }
+  claim before solve(_, given, _) { identical(given, @options) }
   claim if @problem.start is not none { numbering.new_order never called }
 
-  change = @renumber(edit turn, circles.ties)
+  change = @renumber(edit turn)
   layout = turn.placement.positions
   if is_at_limit {
     is_move_left = moves.improved(@problem, @customers, layout, @options.tolerance) is not none
@@ -212,7 +215,7 @@ fn Job.try_to_finish(self, edit turn: Turn, is_at_limit: Bool, edit circles: Cir
 type Change = nothing | numbers | links
 
 // Numbers the hubs by position, if there are customers and no start. No hub moves.
-fn Job.renumber(self, edit turn: Turn, ties: Ties) -> Change fails Unsolved {
+fn Job.renumber(self, edit turn: Turn) -> Change fails Unsolved {
   proved require @is_true_turn(turn) and @is_settled(turn)
   claim if succeeds { @is_true_turn(turn) and @is_settled(turn) }
   claim if succeeds { is_numbered(@problem, @customers, turn.placement) }
@@ -227,19 +230,21 @@ fn Job.renumber(self, edit turn: Turn, ties: Ties) -> Change fails Unsolved {
   claim if succeeds and result is :nothing { identical(turn, old turn) }
   claim never fails Unsolved.gap_too_wide
   claim never fails Unsolved.move_left
+  claim before solve(_, given, _) { identical(given, @options) }
 
   if @problem.start is not none or @customers.is_empty() { return :nothing }
 
   // This only goes round again if a hub has lost its last customer, and so has to come last.
   var change: Change = :nothing
-  while numbering.new_order(@problem, @customers, turn.placement.positions, ties) is some(order) {
+  while numbering.new_order(@problem, @customers, turn.placement.positions, turn.ties)
+      is some(order) {
     invariant extends(turn.linked, @problem, @customers.size)
     invariant is_placement_of(turn.linked, turn.placement)
     invariant identical(turn.placement.totals[0], (old turn).placement.totals[0])
     invariant if change is :nothing { identical(turn, old turn) }
 
     positions = order.map(hub => turn.placement.positions[hub])
-    before = replace(edit turn.linked, @linked_from(positions, ties))
+    before = replace(edit turn.linked, @linked_from(positions, turn.ties))
     problems.recheck(turn.linked)
     if matching.sources_of(turn.linked, before, order) is some(sources) {
       pulls = sources.map(source => {
@@ -261,7 +266,7 @@ fn Job.renumber(self, edit turn: Turn, ties: Ties) -> Change fails Unsolved {
     }
   }
 
-  if change is not :nothing { @settle(edit turn, ties) }
+  if change is not :nothing { @settle(edit turn) }
   change
 }
 
@@ -274,8 +279,8 @@ fn held(linked: Problem, options: Options) -> Placement fails Unsolved {
 
 // Finds the nearest choices when the hubs are still in the layout that the turn's links were made
 // for.
-fn Job.settle(self, edit turn: Turn, ties: Ties) {
-  turn.served_by = share_out(@problem, @customers, turn.placement.positions, ties)
+fn Job.settle(self, edit turn: Turn) {
+  turn.served_by = share_out(@problem, @customers, turn.placement.positions, turn.ties)
   if not @is_settled(turn) { panic("the customers were shared out for this layout") }
 }
 
@@ -297,6 +302,7 @@ fn Job.service_of(self, turn: Turn, totals: [F64]) -> Service {
 
 // Shares the customers out for the caller's start, or else for a guess.
 fn Job.first_linked(self) -> Problem {
+  proved require demand.make_sense(@problem, @customers)
   claim extends(result, @problem, @customers.size)
     and is_first_sharing(result, @problem, @customers)
 
@@ -321,6 +327,8 @@ fn Job.linked_from(self, layout: Layout, ties: Ties) -> Problem {
 }
 
 fn Job.with_customers(self, layout: Layout, ties: Ties) -> Problem {
+  claim extends(result, @problem, @customers.size)
+
   links = links_at(@problem, @customers, layout, ties)
     else panic("each customer that has a weight has a choice with a position")
   Problem { ..@problem, links }

@@ -13,7 +13,9 @@ spec fn is_placement_of(linked: Problem, placement: Placement) -> Bool {
 spec fn Job.is_true_turn(self, turn: Turn) -> Bool {
   extends(turn.linked, @problem, @customers.size)
     and is_placement_of(turn.linked, turn.placement)
-    and is_fair(@problem, @customers, turn.served_by, turn.placement.positions)
+    and sharing.are_nearest(
+      turn.served_by, @problem, @customers, turn.placement.positions, turn.ties,
+    )
 }
 
 // `linked` has the caller's start, if there is one, with each customer at its nearest choice there.
@@ -52,7 +54,7 @@ proof fn ends_truly(
 ) {
   spec placement = service.placement
 
-  require is_fair(problem, customers, service.served_by, placement.positions)
+  require is_fair(problem, customers, service)
   require is_linked(linked, problem, customers, service.served_by)
   require is_placement_of(linked, placement) and never_rises(placement)
   require is_first_total(first, problem, customers)

@@ -93,6 +93,18 @@ pub fn links_at(
   layout: Layout,
   ties: Ties = :rounded,
 ) -> List<Link>? {
+  claim if result is some(links) {
+    links.size == problem.links.size + customers.size
+      and every index, link in problem.links { identical(links[index], link) }
+  }
+
+  claim if result is some(links) {
+    identical(
+      links,
+      problem.links + links_of(customers, share_out(problem, customers, layout, ties)),
+    )
+  }
+
   served_by = share_out(problem, customers, layout, ties)
   for i, customer in customers {
     if customer.weight > 0.0 and served_by[i] is none { return none }
