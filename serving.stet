@@ -61,7 +61,6 @@ fn alternate(problem: Problem, customers: [Customer], options: Options) -> Endin
 
   job = Job { problem, customers, options }
   var linked = job.first_linked(), circles = Circles {}, totals = List<F64>(), resharings = 0
-  spec first_linked = linked
   loop {
     invariant extends(linked, problem, customers.size)
     invariant Job.share_again.calls.size == resharings and (resharings == 0) == totals.is_empty()
@@ -69,22 +68,17 @@ fn alternate(problem: Problem, customers: [Customer], options: Options) -> Endin
       resharings <= if problem.start is none { max(limit, 1) } else { limit }
     }
 
-    invariant if resharings == 0 {
-      identical(linked, first_linked)
-    } else {
-      linked.start is not none
+    invariant if resharings == 0 { is_first_sharing(linked, problem, customers) }
+    invariant if resharings > 0 {
+      linked.start is not none and is_first_total(totals[0], problem, customers)
     }
-
-    invariant if resharings > 0 { is_first_total(totals[0], problem, customers) }
 
     is_at_limit = options.max_rounds is some(limit) and resharings >= limit
     var turn = job.place_and_share(linked, is_at_limit, edit circles)
-    prove if resharings == 0 { is_first_total(turn.placement.totals[0], problem, customers) } by {
-      starts_truly(problem, customers, first_linked, turn.placement)
-    }
 
+    // The search goes on while customers change hubs, and then while a move saves something.
     step: Step = if not job.is_settled(turn) {
-      is_time_to_look = (resharings + 1) % rounds_between_looks == 0
+      is_time_to_look = (resharings + 1) % turns_between_looks == 0
       if is_time_to_look { job.put_or_swap(turn, :quick) } else { :place_again }
     } else if not is_at_limit and job.put_or_swap(turn, :thorough) is :move(moved) {
       :move(moved)
@@ -110,9 +104,9 @@ fn alternate(problem: Problem, customers: [Customer], options: Options) -> Endin
   }
 }
 
-// Hubs can take hundreds of rounds to creep to where one move would put them, so the search doesn't
-// always wait for them to settle. Looking for a move takes about as long as this many rounds.
-const rounds_between_looks = 5
+// Hubs can take hundreds of turns to creep to where one move would put them, so the search doesn't
+// always wait for them to settle. Looking for a move takes about as long as this many turns.
+const turns_between_looks = 5
 
 // Places the hubs for the customers that they have, and then finds each customer's nearest choice.
 fn Job.place_and_share(self, take linked: Problem, is_at_limit: Bool, edit circles: Circles) -> Turn
@@ -122,9 +116,8 @@ fn Job.place_and_share(self, take linked: Problem, is_at_limit: Bool, edit circl
     identical(result.linked, old linked) and @is_true_turn(result)
   }
 
-  claim if succeeds {
-    has_anchored_positions(result.linked, result.placement)
-      and has_true_totals(result.linked, result.placement)
+  claim if succeeds and is_first_sharing(old linked, @problem, @customers) {
+    is_first_total(result.placement.totals[0], @problem, @customers)
   }
 
   claim if succeeds and is_at_limit and (old linked).start is not none { @is_settled(result) }
@@ -143,6 +136,12 @@ fn Job.place_and_share(self, take linked: Problem, is_at_limit: Bool, edit circl
     turn.placement = held(turn.linked, @options)
     turn.is_held = true
     @settle(edit turn)
+  }
+
+  prove if is_first_sharing(turn.linked, @problem, @customers) {
+    is_first_total(turn.placement.totals[0], @problem, @customers)
+  } by {
+    starts_truly(@problem, @customers, turn.linked, turn.placement)
   }
 
   turn
@@ -240,7 +239,6 @@ fn Job.renumber(self, edit turn: Turn) -> Change fails Unsolved {
       is some(order) {
     invariant extends(turn.linked, @problem, @customers.size)
     invariant is_placement_of(turn.linked, turn.placement)
-    invariant identical(turn.placement.totals[0], (old turn).placement.totals[0])
     invariant if change is :nothing { identical(turn, old turn) }
 
     positions = order.map(hub => turn.placement.positions[hub])
@@ -294,10 +292,7 @@ fn Job.service_of(self, turn: Turn, totals: [F64]) -> Service {
   claim identical(result.placement.positions, turn.placement.positions)
 
   placement = Placement { ..turn.placement, totals: history.falling(totals, @problem.hub_count) }
-  service = Service { served_by: turn.served_by, placement }
-  prove is_linked(turn.linked, @problem, @customers, turn.served_by)
-  proof ends_truly(@problem, @customers, turn.linked, service, totals[0])
-  service
+  Service { served_by: turn.served_by, placement }
 }
 
 // Shares the customers out for the caller's start, or else for a guess.

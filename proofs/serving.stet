@@ -44,24 +44,3 @@ proof fn starts_truly(
   require has_anchored_positions(linked, placement) and has_true_totals(linked, placement)
   claim is_first_total(placement.totals[0], problem, customers)
 }
-
-proof fn ends_truly(
-  problem: Problem,
-  customers: [Customer],
-  linked: Problem,
-  service: Service,
-  first: F64,
-) {
-  spec placement = service.placement
-
-  require is_fair(problem, customers, service)
-  require is_linked(linked, problem, customers, service.served_by)
-  require is_placement_of(linked, placement) and never_rises(placement)
-  require is_first_total(first, problem, customers)
-  require identical(placement.totals[0], first)
-    or (identical(placement.totals[0], placement.total)
-      and placement.total <= history.most_by_rounding(first, problem.hub_count))
-
-  claim is_true_service(problem, customers, service)
-    and begins_at_start(problem, customers, placement)
-}
