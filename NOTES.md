@@ -24,7 +24,7 @@ With customers, the rules on placing hubs hold of the problem that has a link fo
 - If no link in a group has a length, none of them pulls.
 - An undetermined hub gets no position even if `start` gave it one, and its links count in no total.
 - A link between two fixed points adds its cost to the total.
-- A lone hub, meaning one with no link to another hub, is placed to full precision whatever the tolerance. Only `max_rounds` can stop it short of its point.
+- A lone hub, meaning one with no link to another hub, is placed to full precision whatever the tolerance.
 - In rule 3, points in the same place add their weights, and a point that wins by less than 1e-12 of the other weights counts as a tie.
 - Without a `start`, each group of linked hubs starts on the point that has its heaviest link. If the total would overflow there, it starts at the weighted median of each coordinate of its points. Every call judges `:too_large` on the starting layout, so a `start` of your own may get past it.
 - `max_rounds` counts for each group of linked hubs. In `totals`, the groups take their steps side by side.
@@ -43,7 +43,7 @@ With customers, the rules on placing hubs hold of the problem that has a link fo
 - 0 and -0 are the same coordinate.
 - A link of weight 0, a link from a hub to itself and the list of a customer of weight 0 cost nothing, so they hold no hub to its number.
 - When only alike hubs trade numbers, an undetermined hub may not come last.
-- Any rise in the total counts against the whole order, even one that's too small to show in it, or that only comes from rounding each link's cost. In that order, hubs in the same place keep the order that they had, and no other is tried.
+- Any rise in the total counts against the whole order, even one that's too small to show in it. In that order, hubs in the same place keep the order that they had, and no other is tried.
 - A customer that's equally near two hubs goes to the first listed by the new numbers. If that changes its hub, or the new numbers give links other ends or open a move, the search goes on, which counts as sharing out again. If `max_rounds` allows no more of that, the hubs are still renumbered but stay where they are, so `serve` may fail for the gap or the move that's left.
 
 ### Rounding in a placing
@@ -58,5 +58,5 @@ With customers, the rules on placing hubs hold of the problem that has a link fo
 ### Rounding with customers
 - A move has to save over 4e-15 of the total, even if the tolerance is smaller. If the lengths are all under about 1e-313, they have too few digits to price every move, so one may be left.
 - Two choices are equally near if their distances round to the same F64, unless the next rule says otherwise.
-- If rounding brings the search back to a sharing with no saving, the last placing is dropped as it is for `max_rounds`. If that would leave a lone hub away from its best place, the search goes on, and exact distances decide between choices that round alike. Hubs that aren't alike then only trade numbers to save over 4e-15 of the total.
-- A step that rounding makes costlier than an earlier one, or cheaper than the last, is left out of `totals`. When the first total and the last all but tie, the first may be rounded up to the last, by at most 1e-14 of it.
+- If rounding brings the search back to a sharing with no saving, the last placing is dropped as it is for `max_rounds`. If that would leave a lone hub away from its best place, the search goes on, and exact distances decide between choices that round alike, for every customer. Hubs that aren't alike then only trade numbers to save over 4e-15 of the total.
+- A step that rounding makes costlier than an earlier one, or cheaper than the last, is left out of `totals`. When the first total and the last all but tie, the first may be rounded up to the last, by at most 1e-14 of it, beyond underflow.
